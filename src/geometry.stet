@@ -1,0 +1,40 @@
+// Positions and boxes, in samples or in bricks.
+import server/store
+
+pub const max_coordinate = 1 << 20
+pub type Coordinate = Int where 0 <= it <= max_coordinate
+
+// Three numbers, written as `x,y,z`.
+pub data Triple { x: Coordinate, y: Coordinate, z: Coordinate }
+
+pub Triple is Shown {
+  fn text(self) -> Text { "{@x},{@y},{@z}" }
+}
+
+pub Triple is FromText {
+  misfit = "must be X,Y,Z, with no number over 1048576"
+
+  fn read(text: Str) -> Triple? {
+    [x, y, z] = text.split(',').list() else return none
+    Triple { x: try parse_coordinate(x), y: try parse_coordinate(y), z: try parse_coordinate(z) }
+  }
+}
+
+fn parse_coordinate(text: Str) -> Coordinate? { Coordinate.of(try text.parse_digits(10)) }
+
+// A brick's position in the grid of bricks. Bricks sort as samples do, by z, then y, then x.
+pub data Brick { z: Coordinate, y: Coordinate, x: Coordinate }
+
+pub Brick is Ordered, store.Row
+
+pub Brick is Shown {
+  fn text(self) -> Text { "{@x},{@y},{@z}" }
+}
+
+// The coordinates from `start` up to `end`, which isn't included.
+pub data Span { start: Coordinate, end: Coordinate } where start <= end
+
+pub fn Span.size(self) -> Coordinate { @end - @start }
+
+// A box of samples.
+pub data Region { x: Span, y: Span, z: Span }

@@ -1,0 +1,105 @@
+// How the volume is cut into bricks.
+import server/store
+import ./geometry { Brick, Coordinate, Region, Span, Triple }
+
+// The spec gives no limits, so these are generous sizes of our own.
+const max_brick_side = 256
+const max_sample_bytes = 8
+const max_bricks = 1 << 22
+pub const max_brick_bytes = 32 << 20
+const max_padded_bytes = 64 << 20
+
+pub type SampleBytes = Int where 1 <= it <= max_sample_bytes
+type VolumeSide = Int where 1 <= it <= geometry.max_coordinate
+type BrickSide = Int where 1 <= it <= max_brick_side
+type Border = Int where 0 <= it <= max_brick_side
+
+// The sizes along one axis, in samples. The last brick is shorter if the volume ends inside it.
+pub data Axis { volume: VolumeSide = 1, brick: BrickSide = 1, border: Border = 0 }
+  where border <= brick
+
+fn Axis.of_sizes(volume: Int, brick: Int, border: Int) -> Axis {
+  volume_side = VolumeSide.of(volume) else fail InvalidLayout.empty_volume
+  brick_side = BrickSide.of(brick) else fail InvalidLayout.brick_side
+  if not (0 <= border <= brick_side) { fail InvalidLayout.wide_border }
+  Axis { volume: volume_side, brick: brick_side, border }
+}
+
+pub fn Axis.brick_count(self) -> Coordinate { @volume.ceil_div(@brick) }
+
+fn Axis.has(self, index: Coordinate) -> Bool { index * @brick < @volume }
+
+fn Axis.span(self, index: Coordinate) -> Span {
+  require @has(index)
+
+  Span { start: index * @brick, end: min(index * @brick + @brick, @volume) }
+}
+
+// The most samples that a padded brick can have along this axis.
+fn Axis.max_padded_side(self) -> Int { min(@brick + 2 * @border, @volume) }
+
+pub data Layout {
+  x: Axis = Axis {},
+  y: Axis = Axis {},
+  z: Axis = Axis {},
+  sample_bytes: SampleBytes = 1,
+}
+
+pub Layout is store.Row
+
+pub Layout is Shown {
+  fn text(self) -> Text {
+    "volume={@x.volume},{@y.volume},{@z.volume} brick={@x.brick},{@y.brick},{@z.brick} "
+      + "border={@x.border},{@y.border},{@z.border} sample-bytes={@sample_bytes}"
+  }
+}
+
+pub table InvalidLayout  | message: Literal {
+  empty_volume           | "the volume needs at least one sample along each axis"
+  brick_side             | "each side of a brick must be from 1 to 256 samples"
+  wide_border            | "the border can't be wider than a brick"
+  too_many_bricks        | "the volume can't have more than 4194304 bricks"
+  brick_too_large        | "a brick can't be over 32 MiB"
+  padded_brick_too_large | "a brick with its border can't be over 64 MiB"
+}
+
+pub fn Layout.new(
+  volume: Triple,
+  brick: Triple,
+  border: Triple,
+  sample_bytes: SampleBytes,
+) -> Layout {
+  x = Axis.of_sizes(volume.x, brick.x, border.x)
+  y = Axis.of_sizes(volume.y, brick.y, border.y)
+  z = Axis.of_sizes(volume.z, brick.z, border.z)
+  layout = Layout { x, y, z, sample_bytes }
+  if layout.brick_count() > max_bricks { fail InvalidLayout.too_many_bricks }
+  if x.brick * y.brick * z.brick * sample_bytes > max_brick_bytes {
+    fail InvalidLayout.brick_too_large
+  }
+
+  if layout.largest_padded_bytes() > max_padded_bytes { fail InvalidLayout.padded_brick_too_large }
+  layout
+}
+
+pub fn Layout.brick_count(self) -> Int { @x.brick_count() * @y.brick_count() * @z.brick_count() }
+
+// No padded brick of this layout is larger than this.
+pub fn Layout.largest_padded_bytes(self) -> Int {
+  @x.max_padded_side() * @y.max_padded_side() * @z.max_padded_side() * @sample_bytes
+}
+
+pub fn Layout.has(self, brick: Brick) -> Bool {
+  @x.has(brick.x) and @y.has(brick.y) and @z.has(brick.z)
+}
+
+// The samples that belong to the brick itself.
+pub fn Layout.region(self, brick: Brick) -> Region {
+  require @has(brick)
+
+  Region { x: @x.span(brick.x), y: @y.span(brick.y), z: @z.span(brick.z) }
+}
+
+pub fn Layout.byte_count(self, region: Region) -> Int {
+  region.x.size() * region.y.size() * region.z.size() * @sample_bytes
+}
