@@ -36,5 +36,39 @@ pub data Span { start: Coordinate, end: Coordinate } where start <= end
 
 pub fn Span.size(self) -> Coordinate { @end - @start }
 
+pub fn Span.has(self, at: Int) -> Bool { @start <= at < @end }
+
 // A box of samples.
 pub data Region { x: Span, y: Span, z: Span }
+
+// A box of bricks.
+pub data Block { x: Span, y: Span, z: Span }
+
+pub fn Block.has(self, brick: Brick) -> Bool {
+  @x.has(brick.x) and @y.has(brick.y) and @z.has(brick.z)
+}
+
+pub fn Block.bricks(self) -> List<Brick> {
+  claim every brick: Brick { result.has(brick) == @has(brick) }
+
+  var bricks = List<Brick>()
+  for z in @z.start..@z.end {
+    invariant every brick: Brick { bricks.has(brick) == (@has(brick) and brick.z < z) }
+
+    for y in @y.start..@y.end {
+      invariant every brick: Brick {
+        bricks.has(brick) == (@has(brick) and (brick.z < z or (brick.z == z and brick.y < y)))
+      }
+
+      for x in @x.start..@x.end {
+        invariant every brick: Brick {
+          bricks.has(brick) == (@has(brick) and (brick.z, brick.y, brick.x) < (z, y, x))
+        }
+
+        bricks.push(Brick { x, y, z })
+      }
+    }
+  }
+
+  bricks
+}

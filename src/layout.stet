@@ -1,6 +1,6 @@
 // How the volume is cut into bricks.
 import server/store
-import ./geometry { Brick, Coordinate, Region, Span, Triple }
+import ./geometry { Block, Brick, Coordinate, Region, Span, Triple }
 
 // The spec gives no limits, so these are generous sizes of our own.
 const max_brick_side = 256
@@ -33,6 +33,30 @@ fn Axis.span(self, index: Coordinate) -> Span {
   require @has(index)
 
   Span { start: index * @brick, end: min(index * @brick + @brick, @volume) }
+}
+
+fn Axis.padded_span(self, index: Coordinate) -> Span {
+  require @has(index)
+
+  own = @span(index)
+  Span { start: max(own.start - @border, 0), end: min(own.end + @border, @volume) }
+}
+
+// The indexes of the bricks that the padded span reaches into, including its own.
+fn Axis.neighbors(self, index: Coordinate) -> Span {
+  require @has(index)
+  claim every other: Coordinate { result.has(other) == @uses(index, other) }
+
+  reach = if @border > 0 { 1 } else { 0 }
+  Span { start: max(index - reach, 0), end: min(index + reach + 1, @brick_count()) }
+}
+
+// Whether brick `index` with its border has any sample of brick `other`. The shared samples are
+// worked out from the sizes alone, so that this doesn't depend on the code that it judges.
+spec fn Axis.uses(self, index: Int, other: Int) -> Bool {
+  first_shared = max(index * @brick - @border, other * @brick)
+  end_of_shared = min(min((index + 1) * @brick + @border, (other + 1) * @brick), @volume)
+  first_shared < end_of_shared
 }
 
 // The most samples that a padded brick can have along this axis.
@@ -98,6 +122,34 @@ pub fn Layout.region(self, brick: Brick) -> Region {
   require @has(brick)
 
   Region { x: @x.span(brick.x), y: @y.span(brick.y), z: @z.span(brick.z) }
+}
+
+// The brick with its border, cut off at the edges of the volume.
+pub fn Layout.padded_region(self, brick: Brick) -> Region {
+  require @has(brick)
+
+  Region { x: @x.padded_span(brick.x), y: @y.padded_span(brick.y), z: @z.padded_span(brick.z) }
+}
+
+// Whether the padded brick has any sample of `source`.
+pub spec fn Layout.uses(self, padded: Brick, source: Brick) -> Bool {
+  @has(padded)
+    and @x.uses(padded.x, source.x)
+    and @y.uses(padded.y, source.y)
+    and @z.uses(padded.z, source.z)
+}
+
+// The brick and the neighbors that it touches. Touching is mutual, so these are both the bricks
+// that it needs for its border and the padded bricks that need it.
+pub fn Layout.neighborhood(self, brick: Brick) -> Block {
+  require @has(brick)
+  claim every other: Brick { result.has(other) == @uses(brick, other) }
+  claim every other: Brick { result.has(other) == @uses(other, brick) }
+  claim every other: Brick {
+    if result.has(other) { @has(other) }
+  }
+
+  Block { x: @x.neighbors(brick.x), y: @y.neighbors(brick.y), z: @z.neighbors(brick.z) }
 }
 
 pub fn Layout.byte_count(self, region: Region) -> Int {

@@ -23,3 +23,36 @@ test "a layout is refused just past each limit" {
   expect Layout(cube(999), cube(256), cube(34), 2) fails :padded_brick_too_large
   expect Layout(cube(999), cube(256), cube(0), 3) fails :brick_too_large
 }
+
+test "a brick needs 27 bricks in the middle, 8 in a corner, and none along an axis with no border" {
+  layout = Layout(cube(12), cube(4), cube(1), 1)
+  middle = Brick { x: 1, y: 1, z: 1 }
+  expect layout.neighborhood(middle).bricks().size == 27
+  expect layout.neighborhood(Brick { x: 2, y: 0, z: 2 }).bricks().size == 8
+  expect Layout(cube(12), cube(4), cube(0), 1).neighborhood(middle).bricks() == [middle]
+
+  flat = Layout(cube(12), cube(4), Triple { x: 0, y: 4, z: 0 }, 1)
+  expect flat.neighborhood(middle).bricks().map(brick => "{brick}") == ["1,0,1", "1,1,1", "1,2,1"]
+}
+
+test "a border is cut off at the edges of the volume" {
+  axis = Axis { volume: 9, brick: 4, border: 3 }
+  expect axis.padded_span(0) == Span { start: 0, end: 7 }
+  expect axis.padded_span(1) == Span { start: 1, end: 9 }
+  expect axis.padded_span(2) == Span { start: 5, end: 9 }
+}
+
+test "on every small axis, a brick's neighbors are the owners of its padded samples" {
+  for volume in 1..=12 {
+    for brick in 1..=5 {
+      for border in 0..=brick {
+        axis = Axis { volume, brick, border }
+        for index in 0..axis.brick_count() {
+          padded = axis.padded_span(index)
+          expect axis.neighbors(index)
+            == Span { start: padded.start / brick, end: (padded.end - 1) / brick + 1 }
+        }
+      }
+    }
+  }
+}
