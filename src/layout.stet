@@ -1,6 +1,7 @@
 // How the volume is cut into bricks.
 import server/store
 import ./geometry { Block, Brick, Coordinate, Region, Span, Triple }
+import ./rectangle { Rectangle }
 
 // The spec gives no limits, so these are generous sizes of our own.
 const max_brick_side = 256
@@ -152,6 +153,14 @@ pub fn Layout.neighborhood(self, brick: Brick) -> Block {
   Block { x: @x.neighbors(brick.x), y: @y.neighbors(brick.y), z: @z.neighbors(brick.z) }
 }
 
-pub fn Layout.byte_count(self, region: Region) -> Int {
-  region.x.size() * region.y.size() * region.z.size() * @sample_bytes
+// The bytes of any one z-plane of the region.
+pub fn Layout.plane(self, region: Region) -> Rectangle {
+  Rectangle {
+    left: region.x.start * @sample_bytes,
+    right: region.x.end * @sample_bytes,
+    top: region.y.start,
+    bottom: region.y.end,
+  }
 }
+
+pub fn Layout.byte_count(self, region: Region) -> Int { region.z.size() * @plane(region).size() }

@@ -8,6 +8,7 @@ import server/config
 import server/listener
 import server/rules
 import server/saved_state
+import server/saved_state_disk
 import ./geometry { Triple }
 import ./layout { Layout, SampleBytes }
 import ./state { database }
@@ -52,7 +53,7 @@ fn main() {
     fail cli.invalid("intake", "{e.message}")
   }
 
-  with saved_state.Store = database.open_in(options.data.path()) {
+  with saved_state.Store = saved_state_disk.open_in(database, options.data.path()) {
     save_layout(layout)
     database.upkeep().run(() => run_listener(options.listen))
   }

@@ -4,6 +4,7 @@ import server/store
 import ./geometry { Brick }
 import ./layout { Layout }
 import ./rejection { Rejection }
+import ./samples { Samples }
 import ./upload { Checksum, Upload }
 
 // What's known of a brick that has arrived.
@@ -12,6 +13,7 @@ pub data Arrival { checksum: Checksum }
 pub type State {
   pub readonly layout: Layout = Layout {},
   pub readonly arrivals: store.Table<Brick, Arrival> = store.Table(),
+  samples: Samples = Samples(),
 }
 
 pub State is store.Tables
@@ -41,4 +43,5 @@ pub fn State.accept(edit self, upload: Upload) {
   }
 
   @arrivals.put(upload.brick, arrival)
+  @samples.write(@layout, upload.brick, upload.samples)
 }
