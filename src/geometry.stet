@@ -41,6 +41,13 @@ pub fn Span.has(self, at: Int) -> Bool { @start <= at < @end }
 // A box of samples.
 pub data Region { x: Span, y: Span, z: Span }
 
+// Its first sample's position, and then its size.
+pub Region is Shown {
+  fn text(self) -> Text {
+    "{@x.start},{@y.start},{@z.start} {@x.size()},{@y.size()},{@z.size()}"
+  }
+}
+
 // A box of bricks.
 pub data Block { x: Span, y: Span, z: Span }
 

@@ -40,6 +40,36 @@ test "an upload that's cut off stores nothing" {
   })
 }
 
+// ## Padded bricks
+
+test "a padded brick is served as soon as its last neighbor arrives" {
+  with_row(() => {
+    expect send("LAYOUT\n") == "OK volume=10,1,1 brick=4,1,1 border=1,0,0 sample-bytes=1"
+    expect upload("2,0,0", "ij") == "OK"
+    expect send("FETCH 2,0,0\n") == "ERR waiting"
+    expect upload("1,0,0", "efgh") == "OK"
+    expect send("FETCH 2,0,0\n") == "OK 2,0,0 7,0,0 3,1,1 3 {checksum("hij")}\nhij"
+    expect send("FETCH 1,0,0\n") == "ERR waiting"
+    expect upload("0,0,0", "abcd") == "OK"
+    expect send("FETCH 1,0,0\n") == "OK 1,0,0 3,0,0 6,1,1 6 {checksum("defghi")}\ndefghi"
+    expect send("FETCH 3,0,0\n") == "ERR outside"
+  })
+}
+
+test "a padded brick waits for whichever of its 27 bricks is last, even a diagonal one" {
+  scenarios.run(main, settings: flags("3,3,3", "1,1,1", "1,1,1"), () => {
+    last = each(0, 5, 12, 13, 26)  // Two corners, an edge, a face and the brick itself.
+    letters = "abcdefghijklmnopqrstuvwxyz!"
+    for step in 1..=27 {
+      expect send("FETCH 1,1,1\n") == "ERR waiting"
+      i = (last + step) % 27
+      expect upload("{i % 3},{i / 3 % 3},{i / 9}", letters[i..i + 1]) == "OK"
+    }
+
+    expect send("FETCH 1,1,1\n") == "OK 1,1,1 0,0,0 3,3,3 27 {checksum(letters)}\n{letters}"
+  })
+}
+
 // ## Connections, starting and stopping
 
 test "a line that isn't a request closes the connection, and nothing after it is run" {

@@ -9,7 +9,7 @@ type BodySize = Int where 0 <= it <= layout.max_brick_bytes
 // The line is followed by `size` bytes of samples.
 pub data UploadHeader { brick: Brick, size: BodySize, checksum: Checksum }
 
-pub type Request = upload(UploadHeader)
+pub type Request = upload(UploadHeader) | fetch(Brick) | layout
 
 pub fn parse(line: [u8]) -> Request? {
   match (try line.utf8()).words().list() {
@@ -18,6 +18,8 @@ pub fn parse(line: [u8]) -> Request? {
       size: try BodySize.of(try size.parse_digits(10)),
       checksum: try parse_checksum(checksum),
     })
+    ["FETCH", brick] => :fetch(try parse_brick(brick))
+    ["LAYOUT"] => :layout
     else => none
   }
 }

@@ -5,3 +5,4 @@ pub type Rejection =
   | size      // The upload isn't the size of that brick.
   | checksum  // The upload doesn't match its checksum.
   | conflict  // The brick has already arrived with other samples.
+  | waiting   // The brick, or a neighbor that it touches, hasn't arrived.

@@ -45,3 +45,20 @@ pub fn State.accept(edit self, upload: Upload) {
   @arrivals.put(upload.brick, arrival)
   @samples.write(@layout, upload.brick, upload.samples)
 }
+
+pub fn State.is_ready(self, brick: Brick) -> Bool {
+  require @layout.has(brick)
+
+  // A brick is ready exactly when every brick that its padded form has a sample of has arrived.
+  claim result == every source: Brick {
+    if @layout.uses(brick, source) { @arrivals.row(source) is not none }
+  }
+
+  @layout.neighborhood(brick).bricks().all(source => @arrivals.has(source))
+}
+
+pub fn State.padded_samples(self, brick: Brick) -> List<u8> {
+  if not @layout.has(brick) { fail Rejection.outside }
+  if not @is_ready(brick) { fail Rejection.waiting }
+  @samples.read_padded(@layout, brick)
+}

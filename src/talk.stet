@@ -1,9 +1,13 @@
 // Handles one connection. A change gets its reply only once it's safely on disk, and a read sees
 // only what's on disk.
+import codec
 import error
 import net
+import sha256
 import server/listener
 import server/rules
+import server/store
+import ./geometry { Brick }
 import ./protocol { Request, UploadHeader }
 import ./rejection { Rejection }
 import ./state { database }
@@ -45,6 +49,8 @@ pub fn handle_connection(edit connection: listener.Connection) {
 fn respond(edit connection: listener.Connection, request: Request) {
   match request {
     :upload(header) => receive_brick(edit connection, header)
+    :fetch(brick) => send_padded_brick(edit connection, brick)
+    :layout => connection.send("OK {database.state().layout}\n")
   }
 }
 
@@ -53,6 +59,17 @@ fn receive_brick(edit connection: listener.Connection, header: UploadHeader) {
   verified = upload.verify(database.state().layout, header.brick, samples, header.checksum)
   database.change(rules.no_caller(), (state, _) => state.accept(verified))
   connection.send("OK\n")
+}
+
+fn send_padded_brick(edit connection: listener.Connection, brick: Brick) {
+  layout = database.state().layout
+
+  // The samples are copied once, on their way out of the task that reads them.
+  connection.reserve_memory(2 * layout.largest_padded_bytes())
+  samples = store.read_state(database.state(), state => state.padded_samples(brick))
+  checksum = codec.hex(sha256.sha256(samples))
+  connection.send("OK {brick} {layout.padded_region(brick)} {samples.size} {checksum}\n")
+  connection.send(samples)
 }
 
 pub fn send_goodbye(socket: net.Conn, reason: listener.EndReason) {
