@@ -16,6 +16,9 @@ pub fn send(bytes: [u8], connection: Str = "client") -> Text {
 
 pub fn checksum(samples: [u8]) -> Text { codec.hex(sha256.sha256(samples)) }
 
-pub fn upload(brick: Str, samples: [u8], connection: Str = "client") -> Text {
-  send(concat(["UPLOAD {brick} {samples.size} {checksum(samples)}\n", samples]), connection)
+pub fn upload(brick: Str, samples: [u8], version: Int = 1, connection: Str = "client") -> Text {
+  send(
+    concat(["UPLOAD {brick} {version} {samples.size} {checksum(samples)}\n", samples]),
+    connection,
+  )
 }

@@ -1,4 +1,5 @@
 // These tests run the real main on a simulated network, disk and clock.
+import tasks
 import server/scenarios { checkpoint, close, power_loss, send_sigterm, start, write_bytes }
 import ./client { checksum, flags, send, upload }
 
@@ -9,11 +10,15 @@ fn row_flags() -> List<Text> { flags("10,1,1", "4,1,1", "1,0,0") }
 
 fn with_row(scenario: fn()) { scenarios.run(main, settings: row_flags(), scenario) }
 
+fn upload_row() {
+  for x, samples in ["abcd", "efgh", "ij"] { expect upload("{x},0,0", samples) == "OK" }
+}
+
 // ## Uploads
 
 test "a brick that's damaged, the wrong size or outside the volume is refused" {
   with_row(() => {
-    expect send("UPLOAD 0,0,0 4 {checksum("abcd")}\nabXd") == "ERR checksum"
+    expect send("UPLOAD 0,0,0 1 4 {checksum("abcd")}\nabXd") == "ERR checksum"
     expect upload("0,0,0", "abc") == "ERR size"
     expect upload("2,0,0", "ijkl") == "ERR size"
     expect upload("3,0,0", "mn") == "ERR outside"
@@ -24,7 +29,7 @@ test "a brick that's damaged, the wrong size or outside the volume is refused" {
 
 test "an upload can be repeated, but can't overwrite other samples, even after a power failure" {
   with_row(() => {
-    expect upload("0,0,0", "abcd", "before") == "OK"
+    expect upload("0,0,0", "abcd", connection: "before") == "OK"
     power_loss()
     start(row_flags())
     expect upload("0,0,0", "ABCD") == "ERR conflict"
@@ -34,7 +39,7 @@ test "an upload can be repeated, but can't overwrite other samples, even after a
 
 test "an upload that's cut off stores nothing" {
   with_row(() => {
-    expect send("UPLOAD 0,0,0 4 {checksum("ABCD")}\nABC", "dropped") == ""
+    expect send("UPLOAD 0,0,0 1 4 {checksum("ABCD")}\nABC", "dropped") == ""
     close("dropped")
     expect upload("0,0,0", "abcd") == "OK"
   })
@@ -48,10 +53,10 @@ test "a padded brick is served as soon as its last neighbor arrives" {
     expect upload("2,0,0", "ij") == "OK"
     expect send("FETCH 2,0,0\n") == "ERR waiting"
     expect upload("1,0,0", "efgh") == "OK"
-    expect send("FETCH 2,0,0\n") == "OK 2,0,0 7,0,0 3,1,1 3 {checksum("hij")}\nhij"
+    expect send("FETCH 2,0,0\n") == "OK 1 2,0,0 7,0,0 3,1,1 3 {checksum("hij")}\nhij"
     expect send("FETCH 1,0,0\n") == "ERR waiting"
     expect upload("0,0,0", "abcd") == "OK"
-    expect send("FETCH 1,0,0\n") == "OK 1,0,0 3,0,0 6,1,1 6 {checksum("defghi")}\ndefghi"
+    expect send("FETCH 1,0,0\n") == "OK 2 1,0,0 3,0,0 6,1,1 6 {checksum("defghi")}\ndefghi"
     expect send("FETCH 3,0,0\n") == "ERR outside"
   })
 }
@@ -66,7 +71,72 @@ test "a padded brick waits for whichever of its 27 bricks is last, even a diagon
       expect upload("{i % 3},{i / 3 % 3},{i / 9}", letters[i..i + 1]) == "OK"
     }
 
-    expect send("FETCH 1,1,1\n") == "OK 1,1,1 0,0,0 3,3,3 27 {checksum(letters)}\n{letters}"
+    expect send("FETCH 1,1,1\n") == "OK 1 1,1,1 0,0,0 3,3,3 27 {checksum(letters)}\n{letters}"
+  })
+}
+
+// ## Reimaging
+
+test "replacing a brick marks the deliveries that used it, and no others" {
+  with_row(() => {
+    upload_row()
+    for x in 0..3 { expect send("FETCH {x},0,0\n").starts_with("OK {x + 1} ") }
+
+    expect upload("0,0,0", "ABCD", version: 2) == "OK"
+    expect send("FETCH 1,0,0\n") == "OK 4 1,0,0 3,0,0 6,1,1 6 {checksum("Defghi")}\nDefghi"
+    expect send("FETCH 2,0,0\n").starts_with("OK 3 ")
+    expect send("DELIVERY 1\n") == "OK 0,0,0 stale"
+    expect send("DELIVERY 2\n") == "OK 1,0,0 stale"
+    expect send("DELIVERY 3\n") == "OK 2,0,0 current"
+    expect send("DELIVERY 4\n") == "OK 1,0,0 current"
+    expect send("DELIVERY 5\n") == "ERR unknown"
+  })
+}
+
+test "a late retry neither undoes a reimaging nor marks anything" {
+  with_row(() => {
+    expect send("BRICK 0,0,0\n") == "NONE"
+    expect upload("0,0,0", "ABCD", version: 2) == "ERR conflict"
+    upload_row()
+    expect upload("0,0,0", "ABCD", version: 2) == "OK"
+    expect send("FETCH 0,0,0\n").starts_with("OK 1 ")
+
+    expect upload("0,0,0", "abcd", version: 1) == "ERR conflict"
+    expect upload("0,0,0", "ABCD", version: 2) == "OK"
+    expect upload("0,0,0", "WXYZ", version: each(2, 4, Int.max_value())) == "ERR conflict"
+    expect send("BRICK 0,0,0\n") == "OK 2 {checksum("ABCD")}"
+    expect send("BRICK 3,0,0\n") == "ERR outside"
+    expect send("DELIVERY 1\n") == "OK 0,0,0 current"
+  })
+}
+
+test "when two clients replace a brick at once, only one succeeds" {
+  with_row(() => {
+    upload_row()
+    images = ["ABCD", "WXYZ"]
+    replies = simulate(only: [], () => tasks.map(images, image => upload("0,0,0", image, 2, image)))
+    expect replies.sorted() == ["ERR conflict", "OK"]
+    winner = if replies[0] == "OK" { images[0] } else { images[1] }
+    expect send("FETCH 0,0,0\n").ends_with("\n{winner}e")
+  })
+}
+
+test "a fetch that races a replacement is stale exactly if it got the old samples" {
+  with_row(() => {
+    upload_row()
+    (fetched, replaced) = simulate(
+      only: [],
+      () => tasks.all(
+        () => send("FETCH 1,0,0\n", "analyst"),
+        () => upload("0,0,0", "ABCD", 2, "microscope"),
+      ),
+    )
+    expect replaced == "OK"
+
+    id = fetched.words().get(1) else panic("no delivery")
+    samples = fetched.cut('\n').1 else panic("no samples")
+    outcome = "{samples} {send("DELIVERY {id}\n")}"
+    expect outcome == "defghi OK 1,0,0 stale" or outcome == "Defghi OK 1,0,0 current"
   })
 }
 
@@ -74,8 +144,8 @@ test "a padded brick waits for whichever of its 27 bricks is last, even a diagon
 
 test "a line that isn't a request closes the connection, and nothing after it is run" {
   with_row(() => {
-    line = each("HELLO", "UPLOAD 0,0,0 33554433 {checksum("")}", "x".repeat(300))
-    reply = write_bytes("stranger", "{line}\nUPLOAD 2,0,0 2 {checksum("IJ")}\nIJ", 1s)
+    line = each("HELLO", "UPLOAD 0,0,0 1 33554433 {checksum("")}", "x".repeat(300))
+    reply = write_bytes("stranger", "{line}\nUPLOAD 2,0,0 1 2 {checksum("IJ")}\nIJ", 1s)
     expect reply.bytes() == "ERR syntax\n"
     expect reply.is_closed()
     expect upload("2,0,0", "ij") == "OK"

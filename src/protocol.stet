@@ -1,28 +1,38 @@
 // Parses the line that begins each request. README.md describes the protocol.
 import codec
+import ./deliveries { DeliveryId }
 import ./geometry { Brick, Triple }
 import ./layout
+import ./state { Version }
 import ./upload { Checksum }
 
 type BodySize = Int where 0 <= it <= layout.max_brick_bytes
 
 // The line is followed by `size` bytes of samples.
-pub data UploadHeader { brick: Brick, size: BodySize, checksum: Checksum }
+pub data UploadHeader { brick: Brick, version: Version, size: BodySize, checksum: Checksum }
 
-pub type Request = upload(UploadHeader) | fetch(Brick) | layout
+pub type Request = upload(UploadHeader) | fetch(Brick) | query(Query)
+
+// A request that only looks something up.
+pub type Query = layout | brick(Brick) | delivery(DeliveryId)
 
 pub fn parse(line: [u8]) -> Request? {
   match (try line.utf8()).words().list() {
-    ["UPLOAD", brick, size, checksum] => :upload(UploadHeader {
+    ["UPLOAD", brick, version, size, checksum] => :upload(UploadHeader {
       brick: try parse_brick(brick),
-      size: try BodySize.of(try size.parse_digits(10)),
+      version: try Version.of(try parse_number(version)),
+      size: try BodySize.of(try parse_number(size)),
       checksum: try parse_checksum(checksum),
     })
     ["FETCH", brick] => :fetch(try parse_brick(brick))
-    ["LAYOUT"] => :layout
+    ["LAYOUT"] => :query(:layout)
+    ["BRICK", brick] => :query(:brick(try parse_brick(brick)))
+    ["DELIVERY", id] => :query(:delivery(try DeliveryId.of(try parse_number(id))))
     else => none
   }
 }
+
+fn parse_number(text: Str) -> Int? { Int.of(try text.parse_digits(10)) }
 
 fn parse_brick(text: Str) -> Brick? {
   Triple { x, y, z } = try Triple.read(text)

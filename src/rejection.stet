@@ -4,5 +4,6 @@ pub type Rejection =
   | outside   // The volume has no such brick.
   | size      // The upload isn't the size of that brick.
   | checksum  // The upload doesn't match its checksum.
-  | conflict  // The brick has already arrived with other samples.
+  | conflict  // The upload is neither the brick's next version nor a repeat of its current one.
   | waiting   // The brick, or a neighbor that it touches, hasn't arrived.
+  | unknown   // There's no such delivery.

@@ -1,19 +1,24 @@
 // The stored data, and the changes that can be made to it.
 import server/saved_state
 import server/store
+import ./deliveries { Deliveries, Delivery, DeliveryId }
 import ./geometry { Brick }
 import ./layout { Layout }
 import ./rejection { Rejection }
 import ./samples { Samples }
 import ./upload { Checksum, Upload }
 
+// A brick's first version is 1, and each reimaging adds 1.
+pub type Version = Int where it >= 1
+
 // What's known of a brick that has arrived.
-pub data Arrival { checksum: Checksum }
+pub data Arrival { version: Version, checksum: Checksum }
 
 pub type State {
   pub readonly layout: Layout = Layout {},
   pub readonly arrivals: store.Table<Brick, Arrival> = store.Table(),
   samples: Samples = Samples(),
+  pub readonly deliveries: Deliveries = Deliveries(),
 }
 
 pub State is store.Tables
@@ -25,6 +30,18 @@ pub State is saved_state.Stored {
   fn rules(before: State, after: State, edit tx: saved_state.Tx) {
     layout_is_fixed = before.arrivals.size() == 0 or after.layout == before.layout
     tx.guard_rule("the layout never changes once a brick has arrived", layout_is_fixed)
+
+    versions_rise = after.arrivals.all_changes(before.arrivals, (_, was, now) => {
+      now is some(arrival) and arrival.version - 1 == (was?.version else 0)
+    })
+
+    tx.guard_rule("a brick is only ever replaced by its next version", versions_rise)
+
+    stale_is_final = after.deliveries.by_id.all_changes(before.deliveries.by_id, (_, was, now) => {
+      was is not some(delivery) or now == Delivery { ..delivery, is_stale: true }
+    })
+
+    tx.guard_rule("a delivery only ever changes by going stale", stale_is_final)
   }
 }
 
@@ -34,16 +51,25 @@ pub fn State.set_layout(edit self, layout: Layout) -> Bool {
   @layout == layout
 }
 
-// Stores a brick. Sending the same one again changes nothing, so a client can safely retry.
-pub fn State.accept(edit self, upload: Upload) {
-  arrival = Arrival { checksum: upload.checksum }
-  if @arrivals.get(upload.brick) is some(stored) {
-    if stored == arrival { return }
-    fail Rejection.conflict
-  }
+// ## Bricks
 
-  @arrivals.put(upload.brick, arrival)
-  @samples.write(@layout, upload.brick, upload.samples)
+// Stores a brick, or replaces it with its next version. A repeat of the current version changes
+// nothing and an older one is refused, so a retry is safe however late it comes.
+pub fn State.accept(edit self, upload: Upload, version: Version) {
+  brick = upload.brick
+  arrival = Arrival { version, checksum: upload.checksum }
+  stored = @arrivals.get(brick)
+  if stored == arrival { return }
+  if version - 1 != (stored?.version else 0) { fail Rejection.conflict }
+
+  @arrivals.put(brick, arrival)
+  @samples.write(@layout, brick, upload.samples)
+  if stored is not none { @deliveries.mark_stale(@layout.neighborhood(brick)) }
+}
+
+pub fn State.arrival(self, brick: Brick) -> Arrival? {
+  if not @layout.has(brick) { fail Rejection.outside }
+  @arrivals.get(brick)
 }
 
 pub fn State.is_ready(self, brick: Brick) -> Bool {
@@ -57,8 +83,21 @@ pub fn State.is_ready(self, brick: Brick) -> Bool {
   @layout.neighborhood(brick).bricks().all(source => @arrivals.has(source))
 }
 
-pub fn State.padded_samples(self, brick: Brick) -> List<u8> {
+// ## Deliveries
+
+pub fn State.deliver(edit self, brick: Brick) -> DeliveryId {
   if not @layout.has(brick) { fail Rejection.outside }
   if not @is_ready(brick) { fail Rejection.waiting }
-  @samples.read_padded(@layout, brick)
+  @deliveries.record(brick)
+}
+
+pub fn State.delivery(self, id: DeliveryId) -> Delivery {
+  @deliveries.by_id.get(id) else fail Rejection.unknown
+}
+
+// Returns none if the delivery has gone stale, since its samples are then gone.
+pub fn State.delivered_samples(self, id: DeliveryId) -> List<u8>? {
+  delivery = @delivery(id)
+  if delivery.is_stale { return none }
+  @samples.read_padded(@layout, delivery.brick)
 }

@@ -7,8 +7,10 @@ import sha256
 import server/listener
 import server/rules
 import server/store
+import ./deliveries { DeliveryId }
 import ./geometry { Brick }
 import ./protocol { Request, UploadHeader }
+import ./queries
 import ./rejection { Rejection }
 import ./state { database }
 import ./upload
@@ -49,27 +51,42 @@ pub fn handle_connection(edit connection: listener.Connection) {
 fn respond(edit connection: listener.Connection, request: Request) {
   match request {
     :upload(header) => receive_brick(edit connection, header)
-    :fetch(brick) => send_padded_brick(edit connection, brick)
-    :layout => connection.send("OK {database.state().layout}\n")
+    :fetch(brick) => fetch(edit connection, brick)
+    :query(query) => connection.send(queries.answer(database.state(), query))
   }
 }
 
 fn receive_brick(edit connection: listener.Connection, header: UploadHeader) {
   samples = connection.read_exact(header.size)
   verified = upload.verify(database.state().layout, header.brick, samples, header.checksum)
-  database.change(rules.no_caller(), (state, _) => state.accept(verified))
+  database.change(rules.no_caller(), (state, _) => state.accept(verified, header.version))
   connection.send("OK\n")
 }
 
-fn send_padded_brick(edit connection: listener.Connection, brick: Brick) {
-  layout = database.state().layout
+fn fetch(edit connection: listener.Connection, brick: Brick) {
+  reserve_memory_for_delivery(edit connection)
+  loop {
+    id = database.change(rules.no_caller(), (state, _) => state.deliver(brick))
+    if send_if_current(edit connection, id) { return }
+  }
+}
 
-  // The samples are copied once, on their way out of the task that reads them.
-  connection.reserve_memory(2 * layout.largest_padded_bytes())
-  samples = store.read_state(database.state(), state => state.padded_samples(brick))
+// The samples are copied once, on their way out of the task that reads them.
+fn reserve_memory_for_delivery(edit connection: listener.Connection) {
+  connection.reserve_memory(2 * database.state().layout.largest_padded_bytes())
+}
+
+// A delivery is saved before its samples are read, so no replacement can miss it. If one has come
+// in between, this sends nothing and returns false, and the caller makes a new delivery.
+fn send_if_current(edit connection: listener.Connection, id: DeliveryId) -> Bool {
+  samples =
+    store.read_state(database.state(), state => state.delivered_samples(id)) else return false
+  brick = database.state().delivery(id).brick
+  region = database.state().layout.padded_region(brick)
   checksum = codec.hex(sha256.sha256(samples))
-  connection.send("OK {brick} {layout.padded_region(brick)} {samples.size} {checksum}\n")
+  connection.send("OK {id} {brick} {region} {samples.size} {checksum}\n")
   connection.send(samples)
+  true
 }
 
 pub fn send_goodbye(socket: net.Conn, reason: listener.EndReason) {

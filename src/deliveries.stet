@@ -1,0 +1,42 @@
+// The record of which padded bricks have been served, and which of those have gone stale.
+import server/store
+import ./geometry { Block, Brick }
+
+// Deliveries are numbered from 1.
+pub type DeliveryId = Int where it >= 1
+
+// A padded brick as it was at one time. Everyone who is served the same samples shares a delivery,
+// so a brick has at most one that's current, however often it's fetched.
+pub data Delivery { brick: Brick, is_stale: Bool = false }
+
+data DeliveryIndexes { current: store.Index<Brick> }
+
+DeliveryIndexes is store.Indexes<Int, Delivery> {
+  fn add_keys(edit self, _id: Int, delivery: Delivery) {
+    if not delivery.is_stale { @current.add_unique(delivery.brick) }
+  }
+}
+
+pub type Deliveries {
+  pub readonly by_id: store.Table<Int, Delivery, store.InMemory, DeliveryIndexes> = store.Table(),
+}
+
+pub Deliveries is store.Tables
+
+pub fn Deliveries.new() -> Deliveries { Deliveries {} }
+
+// Returns the brick's current delivery, and makes one if it has none.
+pub fn Deliveries.record(edit self, brick: Brick) -> DeliveryId {
+  if @by_id.find(it => it.current, brick) is some((current, _)) { return current }
+  id = @by_id.size() + 1
+  @by_id.insert(id, Delivery { brick })
+  id
+}
+
+// Marks every delivery of these bricks as stale.
+pub fn Deliveries.mark_stale(edit self, block: Block) {
+  for brick in block.bricks() {
+    (id, _) = @by_id.find(it => it.current, brick) else continue
+    @by_id.put(id, Delivery { brick, is_stale: true })
+  }
+}
