@@ -19,6 +19,8 @@ DeliveryIndexes is store.Indexes<Int, Delivery> {
 
 pub type Deliveries {
   pub readonly by_id: store.Table<Int, Delivery, store.InMemory, DeliveryIndexes> = store.Table(),
+  // The stale deliveries in the order that they went stale, at positions numbered from 1.
+  pub readonly stale_log: store.Table<Int, DeliveryId> = store.Table(),
 }
 
 pub Deliveries is store.Tables
@@ -38,5 +40,6 @@ pub fn Deliveries.mark_stale(edit self, block: Block) {
   for brick in block.bricks() {
     (id, _) = @by_id.find(it => it.current, brick) else continue
     @by_id.put(id, Delivery { brick, is_stale: true })
+    @stale_log.insert(@stale_log.size() + 1, id)
   }
 }

@@ -93,6 +93,21 @@ test "replacing a brick marks the deliveries that used it, and no others" {
   })
 }
 
+test "a caller who follows the stale list sees each stale delivery once" {
+  with_row(() => {
+    upload_row()
+    for x in [0, 2] { expect send("FETCH {x},0,0\n").starts_with("OK ") }
+
+    expect send("STALE 0\n") == "OK 0"
+    expect upload("2,0,0", "IJ", version: 2) == "OK"
+    expect send("STALE 0\n") == "OK 1\n1 2 2,0,0"
+    expect upload("1,0,0", "EFGH", version: 2) == "OK"
+    expect send("STALE 1\n") == "OK 1\n2 1 0,0,0"
+    expect send("STALE 0\n") == "OK 2\n1 2 2,0,0\n2 1 0,0,0"
+    expect send("STALE {each(2, Int.max_value())}\n") == "OK 0"
+  })
+}
+
 test "a late retry neither undoes a reimaging nor marks anything" {
   with_row(() => {
     expect send("BRICK 0,0,0\n") == "NONE"

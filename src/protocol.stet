@@ -14,7 +14,7 @@ pub data UploadHeader { brick: Brick, version: Version, size: BodySize, checksum
 pub type Request = upload(UploadHeader) | fetch(Brick) | query(Query)
 
 // A request that only looks something up.
-pub type Query = layout | brick(Brick) | delivery(DeliveryId)
+pub type Query = layout | brick(Brick) | delivery(DeliveryId) | stale(after: Int)
 
 pub fn parse(line: [u8]) -> Request? {
   match (try line.utf8()).words().list() {
@@ -28,6 +28,7 @@ pub fn parse(line: [u8]) -> Request? {
     ["LAYOUT"] => :query(:layout)
     ["BRICK", brick] => :query(:brick(try parse_brick(brick)))
     ["DELIVERY", id] => :query(:delivery(try DeliveryId.of(try parse_number(id))))
+    ["STALE", after] => :query(:stale(try parse_number(after)))
     else => none
   }
 }

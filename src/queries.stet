@@ -3,6 +3,8 @@ import codec
 import ./protocol { Query }
 import ./state { State }
 
+const stale_page_size = 1_000
+
 pub fn answer(state: State, query: Query) -> Text {
   match query {
     :layout => "OK {state.layout}\n"
@@ -14,5 +16,16 @@ pub fn answer(state: State, query: Query) -> Text {
       delivery = state.delivery(id)
       "OK {delivery.brick} {if delivery.is_stale { "stale" } else { "current" }}\n"
     }
+    :stale(after) => {
+      page = state.deliveries.stale_log.all().after(after).limit(stale_page_size).to_list()
+      listing(page.map(((position, id)) => "{position} {id} {state.delivery(id).brick}"))
+    }
   }
+}
+
+fn listing(lines: [Text]) -> Text {
+  var reply = "OK {lines.size}\n"
+  for line in lines { reply.add("{line}\n") }
+
+  reply
 }
