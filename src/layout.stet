@@ -110,7 +110,7 @@ pub fn Layout.new(
 pub fn Layout.brick_count(self) -> Int { @x.brick_count() * @y.brick_count() * @z.brick_count() }
 
 // No padded brick of this layout is larger than this.
-pub fn Layout.largest_padded_bytes(self) -> Int {
+fn Layout.largest_padded_bytes(self) -> Int {
   @x.max_padded_side() * @y.max_padded_side() * @z.max_padded_side() * @sample_bytes
 }
 

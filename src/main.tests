@@ -1,6 +1,6 @@
 // These tests run the real main on a simulated network, disk and clock.
 import tasks
-import server/scenarios { checkpoint, close, power_loss, send_sigterm, start, write_bytes }
+import server/scenarios { checkpoint, close, power_loss, send_sigterm, start, wait, write_bytes }
 import ./client { checksum, flags, send, upload }
 
 with scenarios
@@ -152,6 +152,93 @@ test "a fetch that races a replacement is stale exactly if it got the old sample
     samples = fetched.cut('\n').1 else panic("no samples")
     outcome = "{samples} {send("DELIVERY {id}\n")}"
     expect outcome == "defghi OK 1,0,0 stale" or outcome == "Defghi OK 1,0,0 current"
+  })
+}
+
+// ## Handing out work
+
+// Returns the delivery and its brick, or NONE.
+fn next(wait_seconds: Int, lease_seconds: Int, connection: Str = "client") -> Text {
+  words = send("NEXT {wait_seconds} {lease_seconds}\n", connection).words().list()
+  if words is ["OK", id, brick, ..] { "{id} {brick}" } else { words.join(" ") }
+}
+
+test "a waiting caller gets a brick the moment that it's ready" {
+  with_row(() => {
+    expect upload("0,0,0", "abcd") == "OK"
+    expect next(0, 60) == "NONE"
+    expect next(3, 60) == "NONE"
+
+    since = checkpoint()
+    (offer, _) = tasks.all(
+      () => next(9, 60, "analyst"),
+      () => {
+        wait(2200ms)
+        expect upload("1,0,0", "efgh") == "OK"
+      },
+    )
+    expect offer == "1 0,0,0"
+    expect checkpoint().at - since.at < 2500
+  })
+}
+
+test "callers who wait together each get a different brick" {
+  with_row(() => {
+    (offers, _) = simulate(only: [], () => {
+      tasks.all(() => tasks.map_index(4, i => next(5, 60, "analyst-{i}")), upload_row)
+    })
+
+    expect offers.map(offer => Text(offer.cut_last(' ').1 else offer)).sorted()
+      == ["0,0,0", "1,0,0", "2,0,0", "NONE"]
+  })
+}
+
+test "a brick is offered again when its lease ends, until it's done" {
+  with_row(() => {
+    expect upload("0,0,0", "abcd") == "OK"
+    expect upload("1,0,0", "efgh") == "OK"
+    expect next(0, 5) == "1 0,0,0"
+    expect next(2, 5) == "NONE"
+    expect next(9, 5) == "1 0,0,0"
+
+    for _ in 0..2 { expect send("DONE 1\n") == "OK" }
+
+    expect send("DONE 2\n") == "ERR unknown"
+    expect next(9, 5) == "NONE"
+  })
+}
+
+test "reimaging offers the affected bricks again, whether they were done or leased" {
+  with_row(() => {
+    upload_row()
+    for x in 0..3 { expect next(0, 600) == "{x + 1} {x},0,0" }
+
+    expect send("DONE 1\n") == "OK"
+    expect upload("0,0,0", "ABCD", version: 2) == "OK"
+    expect send("DONE 2\n") == "ERR stale"
+    expect [next(0, 600), next(0, 600), next(0, 600)] == ["4 0,0,0", "5 1,0,0", "NONE"]
+  })
+}
+
+test "a caller who left while waiting isn't leased a brick" {
+  with_row(() => {
+    expect next(600, 600, "gone") == ""
+    close("gone")
+    upload_row()
+    expect next(0, 600) == "1 0,0,0"
+  })
+}
+
+test "a shutdown answers a waiting caller" {
+  with_row(() => {
+    (offer, _) = tasks.all(
+      () => next(600, 600),
+      () => {
+        wait(1s)
+        send_sigterm()
+      },
+    )
+    expect offer == "NONE"
   })
 }
 

@@ -7,11 +7,18 @@ import ./state { Version }
 import ./upload { Checksum }
 
 type BodySize = Int where 0 <= it <= layout.max_brick_bytes
+type WaitSeconds = Int where 0 <= it <= 24 * 60 * 60
+type LeaseSeconds = Int where 1 <= it <= 7 * 24 * 60 * 60
 
 // The line is followed by `size` bytes of samples.
 pub data UploadHeader { brick: Brick, version: Version, size: BodySize, checksum: Checksum }
 
-pub type Request = upload(UploadHeader) | fetch(Brick) | query(Query)
+pub type Request =
+  | upload(UploadHeader)
+  | fetch(Brick)
+  | next(wait: Duration, lease: Duration)
+  | done(DeliveryId)
+  | query(Query)
 
 // A request that only looks something up.
 pub type Query = layout | brick(Brick) | delivery(DeliveryId) | stale(after: Int)
@@ -25,15 +32,22 @@ pub fn parse(line: [u8]) -> Request? {
       checksum: try parse_checksum(checksum),
     })
     ["FETCH", brick] => :fetch(try parse_brick(brick))
+    ["NEXT", wait, lease] => :next(
+      Duration.from_seconds(try WaitSeconds.of(try parse_number(wait))),
+      Duration.from_seconds(try LeaseSeconds.of(try parse_number(lease))),
+    )
+    ["DONE", id] => :done(try parse_id(id))
     ["LAYOUT"] => :query(:layout)
     ["BRICK", brick] => :query(:brick(try parse_brick(brick)))
-    ["DELIVERY", id] => :query(:delivery(try DeliveryId.of(try parse_number(id))))
+    ["DELIVERY", id] => :query(:delivery(try parse_id(id)))
     ["STALE", after] => :query(:stale(try parse_number(after)))
     else => none
   }
 }
 
 fn parse_number(text: Str) -> Int? { Int.of(try text.parse_digits(10)) }
+
+fn parse_id(text: Str) -> DeliveryId? { DeliveryId.of(try parse_number(text)) }
 
 fn parse_brick(text: Str) -> Brick? {
   Triple { x, y, z } = try Triple.read(text)

@@ -7,3 +7,4 @@ pub type Rejection =
   | conflict  // The upload is neither the brick's next version nor a repeat of its current one.
   | waiting   // The brick, or a neighbor that it touches, hasn't arrived.
   | unknown   // There's no such delivery.
+  | stale     // A brick that the delivery used has been replaced.

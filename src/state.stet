@@ -7,6 +7,7 @@ import ./layout { Layout }
 import ./rejection { Rejection }
 import ./samples { Samples }
 import ./upload { Checksum, Upload }
+import ./work { WorkQueue }
 
 // A brick's first version is 1, and each reimaging adds 1.
 pub type Version = Int where it >= 1
@@ -19,6 +20,7 @@ pub type State {
   pub readonly arrivals: store.Table<Brick, Arrival> = store.Table(),
   samples: Samples = Samples(),
   pub readonly deliveries: Deliveries = Deliveries(),
+  pub readonly work: WorkQueue = WorkQueue(),
 }
 
 pub State is store.Tables
@@ -66,7 +68,14 @@ pub fn State.accept(edit self, upload: Upload, version: Version) {
 
   @arrivals.put(brick, arrival)
   @samples.write(@layout, brick, upload.samples)
-  if stored is not none { @deliveries.mark_stale(@layout.neighborhood(brick)) }
+
+  neighborhood = @layout.neighborhood(brick)
+  if stored is not none { @deliveries.mark_stale(neighborhood) }
+
+  // Any of these that's ready has either just become so, or has new samples to analyze.
+  for padded in neighborhood.bricks() {
+    if @is_ready(padded) { @work.release(padded) }
+  }
 }
 
 pub fn State.arrival(self, brick: Brick) -> Arrival? {
@@ -102,4 +111,20 @@ pub fn State.delivered_samples(self, id: DeliveryId) -> List<u8>? {
   delivery = @delivery(id)
   if delivery.is_stale { return none }
   @samples.read_padded(@layout, delivery.brick)
+}
+
+// ## Analysis
+
+// Delivers a ready brick that nobody has finished or is working on, if there is one.
+pub fn State.deliver_next(edit self, now: Moment, lease: Duration) -> DeliveryId? {
+  brick = try @work.next(now)
+  @work.lease(brick, now + lease)
+  @deliver(brick)
+}
+
+// Records that a delivery has been analyzed. Work on old samples doesn't count.
+pub fn State.finish(edit self, id: DeliveryId) {
+  delivery = @delivery(id)
+  if delivery.is_stale { fail Rejection.stale }
+  @work.finish(delivery.brick)
 }

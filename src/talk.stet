@@ -17,6 +17,9 @@ import ./upload
 
 const max_line_size = 256
 
+// Neither the end of a lease nor a shutdown wakes a waiting caller, so it looks this often.
+const recheck_interval = 1s
+
 // Bodies aren't counted in memory_per_connection, since the listener makes large ones wait until
 // there's memory for them.
 pub const options: listener.Options = listener.Options {
@@ -52,6 +55,11 @@ fn respond(edit connection: listener.Connection, request: Request) {
   match request {
     :upload(header) => receive_brick(edit connection, header)
     :fetch(brick) => fetch(edit connection, brick)
+    :next(wait, lease) => send_next(edit connection, wait, lease)
+    :done(id) => {
+      database.change(rules.no_caller(), (state, _) => state.finish(id))
+      connection.send("OK\n")
+    }
     :query(query) => connection.send(queries.answer(database.state(), query))
   }
 }
@@ -64,25 +72,52 @@ fn receive_brick(edit connection: listener.Connection, header: UploadHeader) {
 }
 
 fn fetch(edit connection: listener.Connection, brick: Brick) {
-  reserve_memory_for_delivery(edit connection)
   loop {
     id = database.change(rules.no_caller(), (state, _) => state.deliver(brick))
     if send_if_current(edit connection, id) { return }
   }
 }
 
-// The samples are copied once, on their way out of the task that reads them.
-fn reserve_memory_for_delivery(edit connection: listener.Connection) {
-  connection.reserve_memory(2 * database.state().layout.largest_padded_bytes())
+fn send_next(edit connection: listener.Connection, wait: Duration, lease: Duration) {
+  deadline = Clock.monotonic() + wait
+  while wait_for_work(edit connection, deadline) {
+    // Another caller may have taken the brick first.
+    id = database.change(rules.no_caller(), (state, tx) => state.deliver_next(tx.now, lease))
+      else continue
+    if send_if_current(edit connection, id) { return }
+  }
+
+  connection.send("NONE\n")
+}
+
+// Returns true once a brick is on offer. Returns false at the deadline, at a shutdown, or if the
+// caller may have left.
+fn wait_for_work(edit connection: listener.Connection, deadline: MonotonicTime) -> Bool {
+  loop {
+    now = Clock.now()
+    if database.state().work.next(now) is not none { return true }
+
+    time_left = deadline - Clock.monotonic()
+    if time_left <= 0s or listener.is_draining() { return false }
+
+    news = database.watch(state => state.work.next(now) is not none)
+    connection.flush()
+    outcome = connection.wait_for(news.key, min(time_left, recheck_interval), () => news.is_due())
+    if outcome is :peer_closed { return false }
+  }
 }
 
 // A delivery is saved before its samples are read, so no replacement can miss it. If one has come
 // in between, this sends nothing and returns false, and the caller makes a new delivery.
 fn send_if_current(edit connection: listener.Connection, id: DeliveryId) -> Bool {
+  layout = database.state().layout
+  brick = database.state().delivery(id).brick
+  region = layout.padded_region(brick)
+
+  // The samples are copied once, on their way out of the task that reads them.
+  connection.reserve_memory(2 * layout.byte_count(region))
   samples =
     store.read_state(database.state(), state => state.delivered_samples(id)) else return false
-  brick = database.state().delivery(id).brick
-  region = database.state().layout.padded_region(brick)
   checksum = codec.hex(sha256.sha256(samples))
   connection.send("OK {id} {brick} {region} {samples.size} {checksum}\n")
   connection.send(samples)

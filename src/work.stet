@@ -1,0 +1,33 @@
+// The ready bricks that nobody has finished analyzing, and who may be offered them.
+import server/store
+import ./geometry { Brick }
+
+// A brick that has been handed out is leased, and isn't offered again until its lease ends.
+data Work { lease_ends: Moment? = none }
+
+data WorkIndexes { offered_at: store.Index<Moment> }
+
+WorkIndexes is store.Indexes<Brick, Work> {
+  fn add_keys(edit self, _brick: Brick, work: Work) {
+    @offered_at.add(work.lease_ends else Moment.epoch())
+  }
+}
+
+pub type WorkQueue { bricks: store.Table<Brick, Work, store.InMemory, WorkIndexes> = store.Table() }
+
+pub WorkQueue is store.Tables
+
+pub fn WorkQueue.new() -> WorkQueue { WorkQueue {} }
+
+// Offers the brick at once, even if it's leased.
+pub fn WorkQueue.release(edit self, brick: Brick) { @bricks.put(brick, Work {}) }
+
+pub fn WorkQueue.next(self, now: Moment) -> Brick? {
+  @bricks.all_by(it => it.offered_at).through(now).limit(1).keys().first()
+}
+
+pub fn WorkQueue.lease(edit self, brick: Brick, until: Moment) {
+  @bricks.put(brick, Work { lease_ends: until })
+}
+
+pub fn WorkQueue.finish(edit self, brick: Brick) { @bricks.remove(brick) }
