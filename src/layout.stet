@@ -118,6 +118,18 @@ pub fn Layout.has(self, brick: Brick) -> Bool {
   @x.has(brick.x) and @y.has(brick.y) and @z.has(brick.z)
 }
 
+// Numbers the bricks from 0, in the order that they sort in.
+pub fn Layout.index_of(self, brick: Brick) -> Int {
+  (brick.z * @y.brick_count() + brick.y) * @x.brick_count() + brick.x
+}
+
+pub fn Layout.brick_at(self, index: Size) -> Brick {
+  require index < @brick_count()
+
+  row = index / @x.brick_count()
+  Brick { x: index % @x.brick_count(), y: row % @y.brick_count(), z: row / @y.brick_count() }
+}
+
 // The samples that belong to the brick itself.
 pub fn Layout.region(self, brick: Brick) -> Region {
   require @has(brick)

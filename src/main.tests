@@ -242,6 +242,20 @@ test "a shutdown answers a waiting caller" {
   })
 }
 
+// ## Progress
+
+test "suggestions and the status follow the uploads" {
+  with_row(() => {
+    expect send("STATUS\n") == "OK bricks=3 arrived=0 unfinished=0 deliveries=0 stale=0"
+    expect upload("2,0,0", "ij") == "OK"
+    expect send("SUGGEST 5\n") == "OK 2\n1,0,0 1\n0,0,0 0"
+    expect upload("1,0,0", "efgh") == "OK"
+    expect send("SUGGEST 5\n") == "OK 1\n0,0,0 2"
+    expect next(0, 60) == "1 2,0,0"
+    expect send("STATUS\n") == "OK bricks=3 arrived=2 unfinished=1 deliveries=1 stale=0"
+  })
+}
+
 // ## Connections, starting and stopping
 
 test "a line that isn't a request closes the connection, and nothing after it is run" {

@@ -4,6 +4,7 @@ import ./deliveries { DeliveryId }
 import ./geometry { Brick, Triple }
 import ./layout
 import ./state { Version }
+import ./suggest
 import ./upload { Checksum }
 
 type BodySize = Int where 0 <= it <= layout.max_brick_bytes
@@ -18,10 +19,11 @@ pub type Request =
   | fetch(Brick)
   | next(wait: Duration, lease: Duration)
   | done(DeliveryId)
+  | suggest(suggest.Count)
   | query(Query)
 
 // A request that only looks something up.
-pub type Query = layout | brick(Brick) | delivery(DeliveryId) | stale(after: Int)
+pub type Query = layout | brick(Brick) | delivery(DeliveryId) | stale(after: Int) | status
 
 pub fn parse(line: [u8]) -> Request? {
   match (try line.utf8()).words().list() {
@@ -37,10 +39,12 @@ pub fn parse(line: [u8]) -> Request? {
       Duration.from_seconds(try LeaseSeconds.of(try parse_number(lease))),
     )
     ["DONE", id] => :done(try parse_id(id))
+    ["SUGGEST", count] => :suggest(try suggest.Count.of(try parse_number(count)))
     ["LAYOUT"] => :query(:layout)
     ["BRICK", brick] => :query(:brick(try parse_brick(brick)))
     ["DELIVERY", id] => :query(:delivery(try parse_id(id)))
     ["STALE", after] => :query(:stale(try parse_number(after)))
+    ["STATUS"] => :query(:status)
     else => none
   }
 }

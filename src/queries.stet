@@ -20,10 +20,15 @@ pub fn answer(state: State, query: Query) -> Text {
       page = state.deliveries.stale_log.all().after(after).limit(stale_page_size).to_list()
       listing(page.map(((position, id)) => "{position} {id} {state.delivery(id).brick}"))
     }
+    :status => {
+      "OK bricks={state.layout.brick_count()} arrived={state.arrivals.size()} "
+        + "unfinished={state.work.size()} deliveries={state.deliveries.by_id.size()} "
+        + "stale={state.deliveries.stale_log.size()}\n"
+    }
   }
 }
 
-fn listing(lines: [Text]) -> Text {
+pub fn listing(lines: [Text]) -> Text {
   var reply = "OK {lines.size}\n"
   for line in lines { reply.add("{line}\n") }
 

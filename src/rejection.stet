@@ -8,3 +8,4 @@ pub type Rejection =
   | waiting   // The brick, or a neighbor that it touches, hasn't arrived.
   | unknown   // There's no such delivery.
   | stale     // A brick that the delivery used has been replaced.
+  | busy      // The server has too much to do just now.

@@ -6,6 +6,7 @@ import ./geometry { Brick }
 import ./layout { Layout }
 import ./rejection { Rejection }
 import ./samples { Samples }
+import ./suggest { Suggestion }
 import ./upload { Checksum, Upload }
 import ./work { WorkQueue }
 
@@ -92,6 +93,14 @@ pub fn State.is_ready(self, brick: Brick) -> Bool {
   }
 
   @layout.neighborhood(brick).bricks().all(source => @arrivals.has(source))
+}
+
+// This goes through the whole grid, so it takes seconds on the largest.
+pub fn State.suggestions(self, count: suggest.Count) -> List<Suggestion> {
+  var has_arrived = List.filled(@layout.brick_count(), false)
+  for row in @arrivals.all() { has_arrived[@layout.index_of(row.key())] = true }
+
+  suggest.best(@layout, has_arrived, count)
 }
 
 // ## Deliveries

@@ -1,11 +1,13 @@
 // Handles one connection. A change gets its reply only once it's safely on disk, and a read sees
 // only what's on disk.
 import codec
+import cores
 import error
 import net
 import sha256
 import server/listener
 import server/rules
+import server/slots
 import server/store
 import ./deliveries { DeliveryId }
 import ./geometry { Brick }
@@ -13,12 +15,15 @@ import ./protocol { Request, UploadHeader }
 import ./queries
 import ./rejection { Rejection }
 import ./state { database }
+import ./suggest
 import ./upload
 
 const max_line_size = 256
 
 // Neither the end of a lease nor a shutdown wakes a waiting caller, so it looks this often.
 const recheck_interval = 1s
+
+const ranking_queue_timeout = 60s
 
 // Bodies aren't counted in memory_per_connection, since the listener makes large ones wait until
 // there's memory for them.
@@ -60,6 +65,7 @@ fn respond(edit connection: listener.Connection, request: Request) {
       database.change(rules.no_caller(), (state, _) => state.finish(id))
       connection.send("OK\n")
     }
+    :suggest(count) => send_suggestions(edit connection, count)
     :query(query) => connection.send(queries.answer(database.state(), query))
   }
 }
@@ -122,6 +128,18 @@ fn send_if_current(edit connection: listener.Connection, id: DeliveryId) -> Bool
   connection.send("OK {id} {brick} {region} {samples.size} {checksum}\n")
   connection.send(samples)
   true
+}
+
+// Rankings run one at a time, and pause to let other requests through, so a crowd that asks for
+// them can't hold up the uploads or fill the memory.
+fn send_suggestions(edit connection: listener.Connection, count: suggest.Count) {
+  connection.flush()
+  suggestions = slots.run_when_free("ranking", () => 1, ranking_queue_timeout, () => {
+    state = database.state()
+    cores.compute(() => state.suggestions(count)) else fail Rejection.busy
+  }) else fail Rejection.busy
+
+  connection.send(queries.listing(suggestions.map(it => "{it.brick} {it.unlocks}")))
 }
 
 pub fn send_goodbye(socket: net.Conn, reason: listener.EndReason) {

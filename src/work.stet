@@ -19,6 +19,8 @@ pub WorkQueue is store.Tables
 
 pub fn WorkQueue.new() -> WorkQueue { WorkQueue {} }
 
+pub fn WorkQueue.size(self) -> Size { @bricks.size() }
+
 // Offers the brick at once, even if it's leased.
 pub fn WorkQueue.release(edit self, brick: Brick) { @bricks.put(brick, Work {}) }
 
