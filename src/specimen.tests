@@ -48,3 +48,23 @@ pub fn Specimen.brick_bytes(self, brick: Point) -> List<u8> {
 pub fn Specimen.padded_bytes(self, brick: Point) -> List<u8> {
   @bytes_at(@points_near(brick, @border))
 }
+
+// The bricks that own the samples of a padded brick.
+pub fn Specimen.sources(self, brick: Point) -> Set<Point> {
+  points = @points_near(brick, @border)
+  Set.of(points.map(point => along_each_axis(axis => point[axis] / @brick[axis])))
+}
+
+// The first sample of a padded brick, and its size.
+pub fn Specimen.padded_box(self, brick: Point) -> (Point, Point) {
+  points = @points_near(brick, @border)
+  (points[0], along_each_axis(axis => points[points.size - 1][axis] - points[0][axis] + 1))
+}
+
+// Changes every byte of one brick.
+pub fn Specimen.reimage(edit self, brick: Point) {
+  for point in @points_near(brick, [0, 0, 0]) {
+    start = @offset(point)
+    for at in start..start + @sample_bytes { @bytes[at] = @bytes[at] +% 1 }
+  }
+}
