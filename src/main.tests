@@ -1,6 +1,8 @@
 // These tests run the real main on a simulated network, disk and clock.
 import tasks
-import server/scenarios { checkpoint, close, power_loss, send_sigterm, start, wait, write_bytes }
+import server/scenarios {
+  checkpoint, close, power_loss, send_sigterm, set_disk_fault, start, wait, write_bytes,
+}
 import ./client { checksum, flags, send, upload }
 
 with scenarios
@@ -11,7 +13,9 @@ fn row_flags() -> List<Text> { flags("10,1,1", "4,1,1", "1,0,0") }
 fn with_row(scenario: fn()) { scenarios.run(main, settings: row_flags(), scenario) }
 
 fn upload_row() {
-  for x, samples in ["abcd", "efgh", "ij"] { expect upload("{x},0,0", samples) == "OK" }
+  for x, samples in ["abcd", "efgh", "ij"] {
+    expect upload("{x},0,0", samples, connection: "microscope") == "OK"
+  }
 }
 
 // ## Uploads
@@ -253,6 +257,57 @@ test "suggestions and the status follow the uploads" {
     expect send("SUGGEST 5\n") == "OK 1\n0,0,0 2"
     expect next(0, 60) == "1 2,0,0"
     expect send("STATUS\n") == "OK bricks=3 arrived=2 unfinished=1 deliveries=1 stale=0"
+  })
+}
+
+// ## Faults
+
+// Each `simulate` here runs many times, with a crash, a power failure, a full disk or a failed sync
+// at each write in turn.
+test "whatever fails, a replacement happens whole or not at all, and a confirmed one is kept" {
+  with_row(() => {
+    upload_row()
+    expect next(0, 600, "analyst") == "1 0,0,0"
+    expect send("DONE 1\n", "analyst") == "OK"
+    reply = simulate(() => upload("0,0,0", "ABCD", 2, "microscope"))
+
+    if send("BRICK 0,0,0\n") == "OK 2 {checksum("ABCD")}" {
+      expect send("STALE 0\n") == "OK 1\n1 1 0,0,0"
+      expect send("NEXT 0 600\n") == "OK 2 0,0,0 0,0,0 5,1,1 5 {checksum("ABCDe")}\nABCDe"
+    } else {
+      expect reply != "OK"
+      expect send("STALE 0\n") == "OK 0"
+      expect send("FETCH 0,0,0\n") == "OK 1 0,0,0 0,0,0 5,1,1 5 {checksum("abcde")}\nabcde"
+    }
+  })
+}
+
+test "whatever fails, a brick that was served can go stale, and is offered until it's done" {
+  with_row(() => {
+    expect upload("0,0,0", "abcd", connection: "microscope") == "OK"
+    expect upload("1,0,0", "efgh", connection: "microscope") == "OK"
+    offer = simulate(() => next(0, 5, "analyst"))
+    was_recorded = send("DELIVERY 1\n") == "OK 0,0,0 current"
+    expect was_recorded or offer != "1 0,0,0"
+
+    expect next(9, 5) == "1 0,0,0"
+    expect upload("1,0,0", "EFGH", version: 2) == "OK"
+    expect send("DELIVERY 1\n") == "OK 0,0,0 stale"
+  })
+}
+
+test "on a full disk nothing is served unrecorded, and uploads work again once there's room" {
+  with_row(() => {
+    upload_row()
+    expect send("FETCH 0,0,0\n").starts_with("OK 1 ")
+
+    set_disk_fault(:full)
+    expect upload("0,0,0", "ABCD", version: 2) == "ERR down"
+    expect send("FETCH 1,0,0\n") == "ERR down"
+    expect send("FETCH 0,0,0\n").ends_with("\nabcde")
+
+    set_disk_fault(:ok)
+    expect upload("0,0,0", "ABCD", version: 2) == "OK"
   })
 }
 
