@@ -1,0 +1,160 @@
+#!/usr/bin/env python3
+"""Runs the built server with real sockets, many clients, a kill, and the largest sizes.
+
+The test runner sets PROGRAM and PORT, and starts this in an empty folder.
+"""
+import contextlib
+import hashlib
+import itertools
+import os
+import random
+import socket
+import subprocess
+import time
+from concurrent.futures import ThreadPoolExecutor
+
+PORT = int(os.environ["PORT"])
+
+
+def show(triple):
+    return ",".join(map(str, triple))
+
+
+def parse(text):
+    return tuple(map(int, text.split(",")))
+
+
+class Volume:
+    """A whole volume of random two-byte samples."""
+
+    def __init__(self, size, brick, border):
+        self.size, self.brick, self.border = size, brick, border
+        self.data = bytearray(os.urandom(2 * size[0] * size[1] * size[2]))
+        self.bricks = list(itertools.product(*(range(-(-s // b)) for s, b in zip(size, brick))))
+
+    def rows(self, brick, border):
+        xs, ys, zs = (range(max(i * side - pad, 0), min((i + 1) * side + pad, size))
+                      for i, side, pad, size in zip(brick, self.brick, border, self.size))
+        for z, y in itertools.product(zs, ys):
+            start = 2 * ((z * self.size[1] + y) * self.size[0] + xs.start)
+            yield slice(start, start + 2 * len(xs))
+
+    def cut(self, brick, border=(0, 0, 0)):
+        return b"".join(self.data[row] for row in self.rows(brick, border))
+
+    def reimage(self, brick):
+        for row in self.rows(brick, (0, 0, 0)):
+            self.data[row] = os.urandom(row.stop - row.start)
+
+
+class Client:
+    def __init__(self):
+        self.socket = socket.create_connection(("127.0.0.1", PORT), timeout=120)
+        self.replies = self.socket.makefile("rb")
+
+    def ask(self, line, body=b""):
+        self.socket.sendall(line.encode() + b"\n" + body)
+        return self.replies.readline().decode().split()
+
+    def upload(self, brick, samples, version=1):
+        checksum = hashlib.sha256(samples).hexdigest()
+        reply = self.ask(f"UPLOAD {show(brick)} {version} {len(samples)} {checksum}", samples)
+        assert reply == ["OK"], reply
+
+    def listing(self, line):
+        status, count = self.ask(line)
+        assert status == "OK", count
+        return [self.replies.readline().decode().split() for _ in range(int(count))]
+
+    def receive(self, line, volume):
+        """Checks a delivery against the whole volume, and returns its id and brick."""
+        reply = self.ask(line)
+        if reply == ["NONE"]:
+            return None
+        _, delivery, brick, _, _, size, checksum = reply
+        samples = self.replies.read(int(size))
+        assert hashlib.sha256(samples).hexdigest() == checksum
+        assert samples == volume.cut(parse(brick), volume.border), f"wrong samples in {brick}"
+        return delivery, parse(brick)
+
+
+@contextlib.contextmanager
+def server(data, size, brick, border):
+    process = subprocess.Popen(
+        [os.environ["PROGRAM"], "--listen", f"127.0.0.1:{PORT}", "--data", data, "--volume",
+         show(size), "--brick", show(brick), "--border", show(border), "--sample-bytes", "2"],
+        stdout=subprocess.PIPE)
+    try:
+        assert process.stdout.readline().startswith(b"listening"), "the server didn't start"
+        yield process
+    finally:
+        process.kill()
+        process.wait()
+
+
+def analyze(volume, is_uploaded):
+    client, finished = Client(), []
+    while True:
+        is_last_try = is_uploaded()
+        if delivery := client.receive("NEXT 1 600", volume):
+            assert client.ask(f"DONE {delivery[0]}") == ["OK"]
+            finished.append(delivery)
+        elif is_last_try:
+            return finished
+
+
+def crowd_then_kill_then_reimage():
+    volume = Volume((300, 200, 100), (32, 32, 16), (8, 8, 3))
+    layout = volume.size, volume.brick, volume.border
+    random.shuffle(volume.bricks)
+    with server("crowd", *layout), ThreadPoolExecutor(40) as pool:
+        def send(bricks):
+            client = Client()
+            for brick in bricks:
+                client.upload(brick, volume.cut(brick))
+
+        uploads = [pool.submit(send, volume.bricks[i::8]) for i in range(8)]
+        analysts = [pool.submit(analyze, volume, lambda: all(u.done() for u in uploads))
+                    for _ in range(32)]
+        for upload in uploads:
+            upload.result()
+        finished = [delivery for analyst in analysts for delivery in analyst.result()]
+        assert sorted(brick for _, brick in finished) == sorted(volume.bricks)
+
+    with server("crowd", *layout) as process:
+        client, replaced = Client(), (4, 3, 2)
+        volume.reimage(replaced)
+        client.upload(replaced, volume.cut(replaced), version=2)
+        affected = [(delivery, brick) for delivery, brick in finished
+                    if all(abs(a - b) <= 1 for a, b in zip(brick, replaced))]
+        stale = [(delivery, parse(brick)) for _, delivery, brick in client.listing("STALE 0")]
+        assert len(affected) == 27 and sorted(stale) == sorted(affected)
+        redone = analyze(volume, lambda: True)
+        assert sorted(brick for _, brick in redone) == sorted(brick for _, brick in affected)
+
+        process.terminate()
+        assert process.wait(20) == 0
+
+
+def largest_bricks():
+    volume = Volume((545, 545, 545), (256, 256, 256), (33, 33, 33))
+    with server("large", volume.size, volume.brick, volume.border), ThreadPoolExecutor(4) as pool:
+        list(pool.map(lambda brick: Client().upload(brick, volume.cut(brick)), volume.bricks))
+        deliveries = pool.map(lambda _: Client().receive("FETCH 1,1,1", volume), range(4))
+        assert list(deliveries) == [("1", (1, 1, 1))] * 4
+
+
+def largest_grid():
+    with server("grid", (256, 128, 128), (1, 1, 1), (1, 1, 1)):
+        client = Client()
+        for brick in itertools.product((254, 255), (126, 127), (126, 127)):
+            if brick != (254, 126, 126):
+                client.upload(brick, b"ab")
+        suggestions = client.listing("SUGGEST 10000")
+        assert len(suggestions) == 10000 and suggestions[0] == ["254,126,126", "1"]
+
+
+for check in crowd_then_kill_then_reimage, largest_bricks, largest_grid:
+    start = time.monotonic()
+    check()
+    print(f"{check.__name__}: {time.monotonic() - start:.1f} s")
