@@ -29,6 +29,11 @@ pub fn Deliveries.new() -> Deliveries { Deliveries {} }
 
 // Returns the brick's current delivery, and makes one if it has none.
 pub fn Deliveries.record(edit self, brick: Brick) -> DeliveryId {
+  claim @by_id.row(result) == Delivery { brick, is_stale: false }
+  claim every id: Int {
+    if (old @by_id).row(id) is some(was) { @by_id.row(id) == was }
+  }
+
   if @by_id.find(it => it.current, brick) is some((current, _)) { return current }
   id = @by_id.size() + 1
   @by_id.insert(id, Delivery { brick })
@@ -37,7 +42,26 @@ pub fn Deliveries.record(edit self, brick: Brick) -> DeliveryId {
 
 // Marks every delivery of these bricks as stale.
 pub fn Deliveries.mark_stale(edit self, block: Block) {
-  for brick in block.bricks() {
+  claim every id: Int {
+    match (old @by_id).row(id) {
+      some(was) => @by_id.row(id)
+        == Delivery { ..was, is_stale: was.is_stale or block.has(was.brick) }
+      none => @by_id.row(id) is none
+    }
+  }
+
+  bricks = block.bricks()
+  for done, brick in bricks {
+    invariant every id: Int {
+      match (old @by_id).row(id) {
+        some(was) => {
+          @by_id.row(id)
+            == Delivery { ..was, is_stale: was.is_stale or bricks[..done].has(was.brick) }
+        }
+        none => @by_id.row(id) is none
+      }
+    }
+
     (id, _) = @by_id.find(it => it.current, brick) else continue
     @by_id.put(id, Delivery { brick, is_stale: true })
     @stale_log.insert(@stale_log.size() + 1, id)

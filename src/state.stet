@@ -61,6 +61,27 @@ pub fn State.set_layout(edit self, layout: Layout) -> Bool {
 // Stores a brick, or replaces it with its next version. A repeat of the current version changes
 // nothing and an older one is refused, so a retry is safe however late it comes.
 pub fn State.accept(edit self, upload: Upload, version: Version) {
+  spec stored_version = (old @arrivals).row(upload.brick)?.version else 0
+  spec is_repeat = (old @arrivals).row(upload.brick)
+    == Arrival { version, checksum: upload.checksum }
+  spec is_replacement = stored_version > 0 and version == stored_version + 1
+
+  claim succeeds == (is_repeat or version == stored_version + 1)
+  claim if is_repeat or fails { identical(self, old self) }
+  claim if succeeds {
+    @arrivals.row(upload.brick) == Arrival { version, checksum: upload.checksum }
+  }
+
+  claim @arrivals.differs_only_at(old @arrivals, upload.brick)
+
+  // A replacement marks precisely the deliveries that used the brick's samples.
+  claim every id: Int {
+    if (old @deliveries).by_id.row(id) is some(was) {
+      is_marked = is_replacement and @layout.uses(was.brick, upload.brick)
+      @deliveries.by_id.row(id) == Delivery { ..was, is_stale: was.is_stale or is_marked }
+    }
+  }
+
   brick = upload.brick
   arrival = Arrival { version, checksum: upload.checksum }
   stored = @arrivals.get(brick)
@@ -84,13 +105,16 @@ pub fn State.arrival(self, brick: Brick) -> Arrival? {
   @arrivals.get(brick)
 }
 
-pub fn State.is_ready(self, brick: Brick) -> Bool {
-  require @layout.has(brick)
-
-  // A brick is ready exactly when every brick that its padded form has a sample of has arrived.
-  claim result == every source: Brick {
-    if @layout.uses(brick, source) { @arrivals.row(source) is not none }
+// Whether every brick that the padded brick has a sample of has arrived.
+spec fn State.has_every_source(self, padded: Brick) -> Bool {
+  every source: Brick {
+    if @layout.uses(padded, source) { @arrivals.row(source) is not none }
   }
+}
+
+fn State.is_ready(self, brick: Brick) -> Bool {
+  require @layout.has(brick)
+  claim result == @has_every_source(brick)
 
   @layout.neighborhood(brick).bricks().all(source => @arrivals.has(source))
 }
@@ -106,6 +130,12 @@ pub fn State.suggestions(self, count: suggest.Count) -> List<Suggestion> {
 // ## Deliveries
 
 pub fn State.deliver(edit self, brick: Brick) -> DeliveryId {
+  // A brick is never delivered early, and never held back.
+  claim succeeds == (@layout.has(brick) and (old self).has_every_source(brick))
+  claim if succeeds {
+    @deliveries.by_id.row(result) == Delivery { brick, is_stale: false }
+  }
+
   if not @layout.has(brick) { fail Rejection.outside }
   if not @is_ready(brick) { fail Rejection.waiting }
   @deliveries.record(brick)
