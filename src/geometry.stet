@@ -41,6 +41,8 @@ pub fn Span.has(self, at: Int) -> Bool { @start <= at < @end }
 // A box of samples.
 pub data Region { x: Span, y: Span, z: Span }
 
+pub spec fn Region.has(self, at: Triple) -> Bool { @x.has(at.x) and @y.has(at.y) and @z.has(at.z) }
+
 // Its first sample's position, and then its size.
 pub Region is Shown {
   fn text(self) -> Text {

@@ -38,6 +38,9 @@ fn Axis.span(self, index: Coordinate) -> Span {
 
 fn Axis.padded_span(self, index: Coordinate) -> Span {
   require @has(index)
+  claim every at: Int {
+    result.has(at) == (0 <= at < @volume and -@border <= at - index * @brick < @brick + @border)
+  }
 
   own = @span(index)
   Span { start: max(own.start - @border, 0), end: min(own.end + @border, @volume) }
@@ -163,6 +166,20 @@ pub fn Layout.neighborhood(self, brick: Brick) -> Block {
   }
 
   Block { x: @x.neighbors(brick.x), y: @y.neighbors(brick.y), z: @z.neighbors(brick.z) }
+}
+
+// No sample of a padded brick is left out: the brick that owns it is one that the padded brick
+// uses.
+pub proof fn padded_samples_have_sources(layout: Layout, brick: Brick, at: Triple) {
+  require layout.has(brick), layout.padded_region(brick).has(at)
+
+  spec owner = Brick {
+    x: at.x / layout.x.brick,
+    y: at.y / layout.y.brick,
+    z: at.z / layout.z.brick,
+  }
+
+  claim layout.uses(brick, owner) and layout.has(owner) and layout.region(owner).has(at)
 }
 
 // The bytes of any one z-plane of the region.

@@ -10,19 +10,71 @@ pub data Rectangle { left: Column, right: Column, top: Coordinate, bottom: Coord
 
 pub fn Rectangle.size(self) -> Int { (@bottom - @top) * (@right - @left) }
 
-fn Rectangle.offset(self, column: Column, row: Coordinate) -> Int {
+pub spec fn Rectangle.has(self, column: Int, row: Int) -> Bool {
+  @left <= column < @right and @top <= row < @bottom
+}
+
+// Where a byte is stored.
+pub spec fn Rectangle.position(self, column: Int, row: Int) -> Int {
   (row - @top) * (@right - @left) + (column - @left)
+}
+
+pub proof fn position_fits(rectangle: Rectangle, column: Int, row: Int) {
+  require rectangle.has(column, row)
+  claim 0 <= rectangle.position(column, row) < rectangle.size()
+}
+
+fn Rectangle.offset(self, column: Column, row: Coordinate) -> Int {
+  claim result == @position(column, row)
+
+  (row - @top) * (@right - @left) + (column - @left)
+}
+
+pub spec fn Rectangle.overlaps(self, other: Rectangle) -> Bool {
+  max(@left, other.left) < min(@right, other.right)
+    and max(@top, other.top) < min(@bottom, other.bottom)
+}
+
+// Whether two lists fill their rectangles, and have the same bytes wherever those overlap.
+pub spec fn agree(a: [u8], a_area: Rectangle, b: [u8], b_area: Rectangle) -> Bool {
+  a.size == a_area.size() and b.size == b_area.size() and every column: Int, row: Int {
+    if a_area.has(column, row) and b_area.has(column, row) {
+      a.get(a_area.position(column, row)) == b.get(b_area.position(column, row))
+    }
+  }
 }
 
 // Copies the bytes that the two rectangles share, and leaves the rest of the target alone.
 pub fn copy_overlap(edit target: [u8], to: Rectangle, source: [u8], from: Rectangle) {
   require target.size == to.size(), source.size == from.size()
+  claim every column: Int, row: Int {
+    if to.has(column, row) {
+      at = to.position(column, row)
+      target[at]
+        == if from.has(column, row) { source[from.position(column, row)] } else { (old target)[at] }
+    }
+  }
+
+  claim agree(target, to, source, from)
+  claim every other: [u8], area: Rectangle {
+    if not area.overlaps(from) and agree(old target, to, other, area) {
+      agree(target, to, other, area)
+    }
+  }
 
   left = max(to.left, from.left)
   width = min(to.right, from.right) - left
   if width <= 0 { return }
 
   for row in max(to.top, from.top)..min(to.bottom, from.bottom) {
+    invariant every c: Int, r: Int {
+      if to.has(c, r) {
+        at = to.position(c, r)
+        target[at]
+          == if from.has(c, r) and r < row { source[from.position(c, r)] } else { (old target)[at] }
+      }
+    }
+
     write_at = to.offset(left, row)
     read_at = from.offset(left, row)
     target[write_at..write_at + width].copy_from(source[read_at..read_at + width])

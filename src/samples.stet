@@ -1,8 +1,8 @@
 // The volume's samples, which stay on disk, and the assembly of padded bricks from them.
 import server/store
-import ./geometry { Brick, Coordinate }
+import ./geometry { Brick, Coordinate, Region }
 import ./layout { Layout }
-import ./rectangle
+import ./rectangle { Rectangle }
 
 data Plane { bytes: List<u8> }
 
@@ -14,12 +14,64 @@ pub Samples is store.Tables
 
 pub fn Samples.new() -> Samples { Samples {} }
 
+// Whether `bytes`, as the samples of `region`, has what's stored for `source` wherever they
+// overlap.
+pub spec fn Samples.matches(
+  self,
+  layout: Layout,
+  source: Brick,
+  region: Region,
+  bytes: [u8],
+) -> Bool {
+  layout.has(source) and every z: Coordinate {
+    if region.z.has(z) and layout.region(source).z.has(z) {
+      size = layout.plane(region).size()
+      start = (z - region.z.start) * size
+      0 <= start
+        and start + size <= bytes.size
+        and @plane_matches(layout, source, z, layout.plane(region), bytes[start..start + size])
+    }
+  }
+}
+
+spec fn Samples.plane_matches(
+  self,
+  layout: Layout,
+  source: Brick,
+  z: Coordinate,
+  area: Rectangle,
+  bytes: [u8],
+) -> Bool {
+  layout.has(source)
+    and @planes.row((source, z)) is some(plane)
+    and rectangle.agree(bytes, area, plane.bytes, layout.plane(layout.region(source)))
+}
+
+pub spec fn Samples.differs_only_at(self, before: Samples, brick: Brick) -> Bool {
+  every other: Brick, z: Coordinate {
+    if other != brick { @planes.row((other, z)) == before.planes.row((other, z)) }
+  }
+}
+
 pub fn Samples.write(edit self, layout: Layout, brick: Brick, bytes: [u8]) {
   require layout.has(brick), bytes.size == layout.byte_count(layout.region(brick))
+  claim @matches(layout, brick, layout.region(brick), bytes)
+  claim @differs_only_at(old self, brick)
 
   region = layout.region(brick)
   plane_size = layout.plane(region).size()
   for z in region.z.start..region.z.end {
+    invariant @differs_only_at(old self, brick)
+    invariant every done: Coordinate {
+      if region.z.start <= done < z {
+        at = (done - region.z.start) * plane_size
+        0 <= at
+          and at + plane_size <= bytes.size
+          and @planes.row((brick, done)) is some(plane)
+          and plane.bytes == bytes[at..at + plane_size]
+      }
+    }
+
     start = (z - region.z.start) * plane_size
     @planes.put((brick, z), Plane { bytes: copy bytes[start..start + plane_size] })
   }
@@ -28,22 +80,72 @@ pub fn Samples.write(edit self, layout: Layout, brick: Brick, bytes: [u8]) {
 // Every brick in the neighborhood has to have been written.
 pub fn Samples.read_padded(self, layout: Layout, brick: Brick) -> List<u8> {
   require layout.has(brick)
+  claim result.size == layout.byte_count(layout.padded_region(brick))
+  claim every source: Brick {
+    if layout.uses(brick, source) {
+      @matches(layout, source, layout.padded_region(brick), result)
+    }
+  }
 
   region = layout.padded_region(brick)
+  spec area = layout.plane(region)
   var bytes = List<u8>()
   bytes.reserve(layout.byte_count(region))
-  for z in region.z.start..region.z.end { bytes.extend(@read_padded_plane(layout, brick, z)) }
+  for z in region.z.start..region.z.end {
+    invariant bytes.size == (z - region.z.start) * area.size()
+    invariant every source: Brick, done: Coordinate {
+      if layout.uses(brick, source)
+          and layout.has(source)
+          and region.z.start <= done < z
+          and layout.region(source).z.has(done) {
+        at = (done - region.z.start) * area.size()
+        0 <= at
+          and at + area.size() <= bytes.size
+          and @plane_matches(layout, source, done, area, bytes[at..at + area.size()])
+      }
+    }
+
+    bytes.extend(@read_padded_plane(layout, brick, z))
+  }
 
   bytes
 }
 
 fn Samples.read_padded_plane(self, layout: Layout, brick: Brick, z: Coordinate) -> List<u8> {
+  require layout.has(brick)
+  claim result.size == layout.plane(layout.padded_region(brick)).size()
+  claim every source: Brick {
+    if layout.uses(brick, source) and layout.has(source) and layout.region(source).z.has(z) {
+      @plane_matches(layout, source, z, layout.plane(layout.padded_region(brick)), result)
+    }
+  }
+
   target = layout.plane(layout.padded_region(brick))
   neighborhood = layout.neighborhood(brick)
+  layer = z / layout.z.brick
   var bytes = List.filled(target.size(), u8(0))
   for y in neighborhood.y.start..neighborhood.y.end {
+    invariant every done: Brick {
+      if layout.has(done)
+          and done.z == layer
+          and neighborhood.x.has(done.x)
+          and neighborhood.y.start <= done.y < y {
+        @plane_matches(layout, done, z, target, bytes)
+      }
+    }
+
     for x in neighborhood.x.start..neighborhood.x.end {
-      source = Brick { x, y, z: z / layout.z.brick }
+      invariant every done: Brick {
+        if layout.has(done)
+            and done.z == layer
+            and neighborhood.x.has(done.x)
+            and neighborhood.y.start <= done.y
+            and (done.y, done.x) < (y, x) {
+          @plane_matches(layout, done, z, target, bytes)
+        }
+      }
+
+      source = Brick { x, y, z: layer }
       plane = @planes.get((source, z)) else panic("every neighbor has been written")
       rectangle.copy_overlap(edit bytes, target, plane.bytes, layout.plane(layout.region(source)))
     }

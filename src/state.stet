@@ -74,6 +74,14 @@ pub fn State.accept(edit self, upload: Upload, version: Version) {
 
   claim @arrivals.differs_only_at(old @arrivals, upload.brick)
 
+  // What's stored is what was uploaded, and no other brick's samples change.
+  claim if succeeds and not is_repeat {
+    @layout.has(upload.brick)
+      and @samples.matches(@layout, upload.brick, @layout.region(upload.brick), upload.samples)
+  }
+
+  claim @samples.differs_only_at(old @samples, upload.brick)
+
   // A replacement marks precisely the deliveries that used the brick's samples.
   claim every id: Int {
     if (old @deliveries).by_id.row(id) is some(was) {
@@ -145,8 +153,25 @@ pub fn State.delivery(self, id: DeliveryId) -> Delivery {
   @deliveries.by_id.get(id) else fail Rejection.unknown
 }
 
+// Whether these are the padded brick's samples, each as it's stored for the brick that owns it.
+spec fn State.is_exact(self, brick: Brick, bytes: [u8]) -> Bool {
+  if not @layout.has(brick) { return false }
+  region = @layout.padded_region(brick)
+  bytes.size == @layout.byte_count(region) and every source: Brick {
+    if @layout.uses(brick, source) { @samples.matches(@layout, source, region, bytes) }
+  }
+}
+
 // Returns none if the delivery has gone stale, since its samples are then gone.
 pub fn State.delivered_samples(self, id: DeliveryId) -> List<u8>? {
+  claim succeeds == (@deliveries.by_id.row(id) is not none)
+  claim if succeeds and @deliveries.by_id.row(id) is some(Delivery { brick, is_stale }) {
+    match result {
+      none => is_stale
+      some(bytes) => not is_stale and @is_exact(brick, bytes)
+    }
+  }
+
   delivery = @delivery(id)
   if delivery.is_stale { return none }
   @samples.read_padded(@layout, delivery.brick)
