@@ -62,13 +62,7 @@ pub fn Block.bricks(self) -> List<Brick> {
 
   var bricks = List<Brick>()
   for z in @z.start..@z.end {
-    invariant every brick: Brick { bricks.has(brick) == (@has(brick) and brick.z < z) }
-
     for y in @y.start..@y.end {
-      invariant every brick: Brick {
-        bricks.has(brick) == (@has(brick) and (brick.z < z or (brick.z == z and brick.y < y)))
-      }
-
       for x in @x.start..@x.end {
         invariant every brick: Brick {
           bricks.has(brick) == (@has(brick) and (brick.z, brick.y, brick.x) < (z, y, x))

@@ -61,7 +61,6 @@ pub fn Samples.write(edit self, layout: Layout, brick: Brick, bytes: [u8]) {
   region = layout.region(brick)
   plane_size = layout.plane(region).size()
   for z in region.z.start..region.z.end {
-    invariant @differs_only_at(old self, brick)
     invariant every done: Coordinate {
       if region.z.start <= done < z {
         at = (done - region.z.start) * plane_size
