@@ -32,6 +32,7 @@ fn Axis.has(self, index: Coordinate) -> Bool { index * @brick < @volume }
 
 fn Axis.span(self, index: Coordinate) -> Span {
   require @has(index)
+  claim every at: Coordinate { result.has(at) == (at < @volume and at / @brick == index) }
 
   Span { start: index * @brick, end: min(index * @brick + @brick, @volume) }
 }
@@ -190,6 +191,11 @@ pub fn Layout.plane(self, region: Region) -> Rectangle {
     top: region.y.start,
     bottom: region.y.end,
   }
+}
+
+pub proof fn planes_are_apart(layout: Layout, a: Brick, b: Brick) {
+  require layout.has(a), layout.has(b), a.x != b.x or a.y != b.y
+  claim not layout.plane(layout.region(a)).overlaps(layout.plane(layout.region(b)))
 }
 
 pub fn Layout.byte_count(self, region: Region) -> Int { region.z.size() * @plane(region).size() }

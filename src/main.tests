@@ -296,6 +296,26 @@ test "whatever fails, a brick that was served can go stale, and is offered until
   })
 }
 
+test "whatever fails, a retry isn't confirmed before the upload that it repeats is safe" {
+  with_row(() => {
+    replies = simulate(() => tasks.map_index(2, i => upload("0,0,0", "abcd", 1, "try-{i}")))
+    power_loss()
+    start(row_flags())
+    expect send("BRICK 0,0,0\n") == "OK 1 {checksum("abcd")}" or not replies.has("OK")
+  })
+}
+
+test "callers who fetch a brick while its delivery is still being saved share that delivery" {
+  with_row(() => {
+    upload_row()
+    set_disk_fault(:slow(1s))
+    replies = simulate(only: [], () => tasks.map_index(3, i => send("FETCH 2,0,0\n", "caller-{i}")))
+    for reply in replies {
+      expect reply == "OK 1 2,0,0 7,0,0 3,1,1 3 {checksum("hij")}\nhij"
+    }
+  })
+}
+
 test "on a full disk nothing is served unrecorded, and uploads work again once there's room" {
   with_row(() => {
     upload_row()

@@ -1,7 +1,7 @@
 // The volume's samples, which stay on disk, and the assembly of padded bricks from them.
 import server/store
 import ./geometry { Brick, Coordinate, Region }
-import ./layout { Layout }
+import ./layout { Layout, planes_are_apart }
 import ./rectangle { Rectangle }
 
 data Plane { bytes: List<u8> }
@@ -146,6 +146,16 @@ fn Samples.read_padded_plane(self, layout: Layout, brick: Brick, z: Coordinate) 
 
       source = Brick { x, y, z: layer }
       plane = @planes.get((source, z)) else panic("every neighbor has been written")
+
+      // No other brick of this layer has these bytes, so the earlier copies are left alone.
+      prove every other: Brick {
+        if layout.has(source) and layout.has(other) and (other.x != x or other.y != y) {
+          not layout.plane(layout.region(other)).overlaps(layout.plane(layout.region(source)))
+        }
+      } by {
+        planes_are_apart(layout, other, source)
+      }
+
       rectangle.copy_overlap(edit bytes, target, plane.bytes, layout.plane(layout.region(source)))
     }
   }

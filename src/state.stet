@@ -72,7 +72,7 @@ pub fn State.accept(edit self, upload: Upload, version: Version) {
     @arrivals.row(upload.brick) == Arrival { version, checksum: upload.checksum }
   }
 
-  claim @arrivals.differs_only_at(old @arrivals, upload.brick)
+  claim @arrivals.differs_only_at(old @arrivals, upload.brick) and @layout == old @layout
 
   // What's stored is what was uploaded, and no other brick's samples change.
   claim if succeeds and not is_repeat {
