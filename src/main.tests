@@ -343,6 +343,14 @@ test "a line that isn't a request closes the connection, and nothing after it is
   })
 }
 
+test "the server doesn't start with an impossible layout" {
+  scenarios.run(main, autostart: false, () => {
+    since = checkpoint()
+    start(each(flags("10,1,1", "4,1,1", "5,0,0"), flags("10,1", "4,1,1", "1,0,0")))
+    expect since.exit_codes() == [2]
+  })
+}
+
 test "the layout can be corrected until the first brick arrives" {
   scenarios.run(main, settings: flags("99,1,1", "5,1,1", "1,0,0"), () => {
     send_sigterm()
