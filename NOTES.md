@@ -20,3 +20,22 @@
 6. No ready brick is forgotten: it's offered for analysis until someone finishes it from its
    current samples.
 7. The bricks that I'm told to send are missing, and no other would unlock more work.
+
+## Other rules
+- A server holds one volume. Its layout can change until the first brick arrives, and after that a
+  start with another layout exits with 2.
+- A new version of a brick is a replacement even if its samples are the same. The old samples aren't
+  kept.
+- Everyone who gets a padded brick between two replacements gets the same delivery id.
+- A delivery is recorded before it's sent, so one that was lost on the way can still go stale. On a
+  full disk, only bricks that already have a current delivery can be fetched.
+- Each suggestion is rated as if it alone were sent next, and isn't reserved for whoever asked. Ties
+  go to the brick whose neighborhood has the padded brick that's closest to ready, and then to the
+  lowest z, y and x.
+- `NEXT` offers bricks in order of z, y and x, and those whose lease has ended come last. Leases
+  follow the machine's clock, and outlast a restart.
+- `NEXT` stops waiting, with `NONE`, at a shutdown or when the caller closes its sending side.
+- `FETCH` takes no lease and ignores others' leases. `DONE` works for any current delivery, even
+  after its lease has ended, and gets `ERR stale` for a stale one.
+- A connection is closed after an hour between requests, a minute of silence inside one, or half an
+  hour spent sending one.
