@@ -37,11 +37,14 @@ fn Axis.span(self, index: Coordinate) -> Span {
   Span { start: index * @brick, end: min(index * @brick + @brick, @volume) }
 }
 
+// Whether the sample is in the volume, and in the brick or its border.
+spec fn Axis.is_near(self, index: Int, at: Int) -> Bool {
+  0 <= at < @volume and -@border <= at - index * @brick < @brick + @border
+}
+
 fn Axis.padded_span(self, index: Coordinate) -> Span {
   require @has(index)
-  claim every at: Int {
-    result.has(at) == (0 <= at < @volume and -@border <= at - index * @brick < @brick + @border)
-  }
+  claim every at: Int { result.has(at) == @is_near(index, at) }
 
   own = @span(index)
   Span { start: max(own.start - @border, 0), end: min(own.end + @border, @volume) }
@@ -144,6 +147,10 @@ pub fn Layout.region(self, brick: Brick) -> Region {
 // The brick with its border, cut off at the edges of the volume.
 pub fn Layout.padded_region(self, brick: Brick) -> Region {
   require @has(brick)
+  claim every at: Triple {
+    result.has(at)
+      == (@x.is_near(brick.x, at.x) and @y.is_near(brick.y, at.y) and @z.is_near(brick.z, at.z))
+  }
 
   Region { x: @x.padded_span(brick.x), y: @y.padded_span(brick.y), z: @z.padded_span(brick.z) }
 }

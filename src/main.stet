@@ -20,7 +20,7 @@ data Options is cli.Cli {
   volume: Triple,             // the size of the whole volume in samples, as X,Y,Z
   brick: Triple,              // the size of a brick in samples, as X,Y,Z
   border: Triple,             // how many samples to add on each side of a brick, as X,Y,Z
-  sample_bytes: SampleBytes,  // the size of one sample, from 1 to 8
+  sample_bytes: SampleBytes,  // the size of one sample in bytes
 }
 
 fn save_layout(layout: Layout) {
