@@ -20,6 +20,8 @@ type Model {
 
 fn show(point: Point) -> Text { "{point[0]},{point[1]},{point[2]}" }
 
+fn listing(lines: [Text]) -> Text { (["OK {lines.size}"] + lines).join("\n") }
+
 fn Model.lacks(self, padded: Point) -> List<Point> {
   @whole.sources(padded).keys().filter(source => not @versions.has(source))
 }
@@ -91,18 +93,16 @@ fn Model.done(edit self, index: Int) {
 fn Model.check_suggestions(self, count: Int) {
   waits = @whole.bricks().map(padded => @lacks(padded))
   missing = @whole.bricks().filter(brick => not @versions.has(brick))
-  unlocks = Map.of(missing, brick => (show(brick), waits.count(lacks => lacks == [brick])))
+  rated = missing.map(brick => {
+    unlocks = waits.count(lacks => lacks == [brick])
+    fewest_missing = waits.filter(lacks => lacks.has(brick)).map(lacks => lacks.size).min()
+    (brick, unlocks, fewest_missing else panic("it waits for itself"))
+  })
 
-  lines = send("SUGGEST {count}\n").lines().map(line => Text(line))
-  suggested = lines[1..].map(line => Text(line.cut(' ').0))
-  expect lines[0] == "OK {min(count, missing.size)}"
-  expect Set.of(suggested).size == suggested.size
-
-  most = unlocks.values().sorted().reversed()
-  for rank, brick in suggested {
-    expect unlocks.get(brick) == most[rank]
-    expect lines[rank + 1] == "{brick} {most[rank]}"
-  }
+  // The bricks are listed by z, y and x, and the sort keeps that order among ties.
+  ranked = rated.sorted_by(((_, unlocks, fewest_missing)) => (-unlocks, fewest_missing))
+  lines = ranked.first_items(count).map(((brick, unlocks, _)) => "{show(brick)} {unlocks}")
+  expect send("SUGGEST {count}\n") == listing(lines)
 }
 
 fn Model.check_staleness(self) {
