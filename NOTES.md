@@ -32,8 +32,8 @@
 - Each suggestion is rated as if it alone were sent next, and isn't reserved for whoever asked. Ties
   go to the brick whose neighborhood has the padded brick that's closest to ready, and then to the
   lowest z, y and x.
-- `NEXT` offers bricks in order of z, y and x, and those whose lease has ended come last. Leases
-  follow the machine's clock, and outlast a restart.
+- `NEXT` offers bricks in order of z, y and x, and those whose lease has ended come last, in the
+  order that they ended. Leases follow the machine's clock, and outlast a restart.
 - `NEXT` stops waiting, with `NONE`, at a shutdown or when the caller closes its sending side.
 - `FETCH` takes no lease and ignores others' leases. `DONE` works for any current delivery, even
   after its lease has ended, and gets `ERR stale` for a stale one.

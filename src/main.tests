@@ -1,7 +1,7 @@
 // These tests run the real main on a simulated network, disk and clock.
 import tasks
 import server/scenarios {
-  checkpoint, close, power_loss, send_sigterm, set_disk_fault, start, wait, write_bytes,
+  checkpoint, close, move_clock, power_loss, send_sigterm, set_disk_fault, start, wait, write_bytes,
 }
 import ./client { checksum, flags, send, upload }
 
@@ -209,6 +209,47 @@ test "a brick is offered again when its lease ends, until it's done" {
 
     expect send("DONE 2\n") == "ERR unknown"
     expect next(9, 5) == "NONE"
+  })
+}
+
+test "a lease and a finished brick both outlast a power failure" {
+  with_row(() => {
+    upload_row()
+    expect next(0, 600, "before") == "1 0,0,0"
+    expect next(0, 600, "before") == "2 1,0,0"
+    expect send("DONE 1\n", "before") == "OK"
+    power_loss()
+    start(row_flags())
+    expect [next(0, 6000), next(0, 6000)] == ["3 2,0,0", "NONE"]
+
+    move_clock(10m)
+    expect [next(0, 6000), next(0, 6000)] == ["2 1,0,0", "NONE"]
+  })
+}
+
+test "callers who wait for the same lease to end don't both get its brick" {
+  with_row(() => {
+    expect upload("0,0,0", "abcd") == "OK"
+    expect upload("1,0,0", "efgh") == "OK"
+    expect next(0, 2) == "1 0,0,0"
+    offers = simulate(only: [], () => tasks.map_index(3, i => next(5, 60, "analyst-{i}")))
+    expect offers.sorted() == ["1 0,0,0", "NONE", "NONE"]
+  })
+}
+
+test "a brick is offered again when finishing it races a replacement, whichever comes first" {
+  with_row(() => {
+    upload_row()
+    expect next(0, 600) == "1 0,0,0"
+    (done, replaced) = simulate(
+      only: [],
+      () => tasks.all(
+        () => send("DONE 1\n", "analyst"),
+        () => upload("0,0,0", "ABCD", 2, "microscope"),
+      ),
+    )
+    expect replaced == "OK" and (done == "OK" or done == "ERR stale")
+    expect send("NEXT 0 600\n") == "OK 2 0,0,0 0,0,0 5,1,1 5 {checksum("ABCDe")}\nABCDe"
   })
 }
 

@@ -1,7 +1,7 @@
 // Runs generated sessions against the real server, and against a plain model of the spec that keeps
 // the whole volume and works everything out from single samples.
 import random
-import server/scenarios { power_loss, start, write_bytes }
+import server/scenarios { move_clock, power_loss, start, write_bytes }
 import ./client { checksum, flags, send, upload }
 import ./main
 import ./specimen { Point, Specimen }
@@ -10,12 +10,15 @@ with scenarios
 
 data Served { brick: Point, is_stale: Bool = false }
 
+data Lease { brick: Point, ends_at_hour: Int }
+
 type Model {
   whole: Specimen,
   versions: Map<Point, Int> = Map(),
   served: List<Served> = [],  // The delivery with id 1 is first.
-  leased: Set<Point> = Set(),
+  leases: List<Lease> = [],   // Each brick's latest, in the order that they were taken.
   finished: Set<Point> = Set(),
+  hour: Int = 0,
 }
 
 fn show(point: Point) -> Text { "{point[0]},{point[1]},{point[2]}" }
@@ -38,7 +41,7 @@ fn Model.upload(edit self, brick: Point) {
     if users.has(served.brick) { served.is_stale = true }
   }
 
-  @leased.retain(padded => not users.has(padded))
+  @leases.retain(lease => not users.has(lease.brick))
   @finished.retain(padded => not users.has(padded))
 }
 
@@ -62,21 +65,34 @@ fn Model.fetch(edit self, brick: Point) {
   expect send(request) == "ERR waiting"
 }
 
-// Returns false if nothing was on offer. No session lasts as long as this lease.
-fn Model.next(edit self) -> Bool {
-  request = "NEXT 0 86400\n"
-  offered = @whole.bricks().filter(brick => {
-    @lacks(brick).is_empty() and not @leased.has(brick) and not @finished.has(brick)
+// The bricks that are on offer, in order.
+fn Model.offers(self) -> List<Point> {
+  never_leased = @whole.bricks().filter(brick => {
+    @lacks(brick).is_empty() and not @leases.any(lease => lease.brick == brick)
   })
 
-  brick = offered.first() else {
+  ended = @leases.filter(lease => lease.ends_at_hour <= @hour).sorted_by(it => it.ends_at_hour)
+  (never_leased + ended.map(lease => lease.brick)).filter(brick => not @finished.has(brick))
+}
+
+// Returns false if nothing was on offer. The model's clock moves only by whole hours, so a lease
+// is half an hour short of those, and the seconds that a session takes don't matter.
+fn Model.next(edit self, hours: Int) -> Bool {
+  request = "NEXT 0 {hours * 3600 - 1800}\n"
+  brick = @offers().first() else {
     expect send(request) == "NONE"
     return false
   }
 
   @expect_delivery(request, brick)
-  @leased.add(brick)
+  @leases.retain(lease => lease.brick != brick)
+  @leases.push(Lease { brick, ends_at_hour: @hour + hours })
   true
+}
+
+fn Model.move_clock(edit self, hours: Int) {
+  move_clock(1h * hours)
+  @hour += hours
 }
 
 fn Model.done(edit self, index: Int) {
@@ -137,8 +153,20 @@ fn specimen_of(shape: Shape) -> Specimen {
   }
 }
 
-// A number picks among the bricks or the deliveries.
-type Action = upload(u8) | retry(u8) | fetch(u8) | next | done(u8) | suggest(u8) | power_loss
+type Hours = Int where 1 <= it <= 3
+
+// A u8 picks among the bricks or the deliveries.
+type Action =
+  | upload(u8)
+  | retry(u8)
+  | fetch(u8)
+  | next(lease: Hours)
+  | done(u8)
+  | suggest(u8)
+  | clock_forward(Hours)
+  | clock_back
+  | power_loss
+
 type Actions = List<Action> where it.size <= 24
 
 // The session begins with the first `head_start` bricks of a shuffled order, so that it often
@@ -157,9 +185,11 @@ fn play(shape: Shape, seed: u8, head_start: u8, actions: [Action]) {
         :upload(n) => model.upload(bricks[n % bricks.size])
         :retry(n) => model.retry(bricks[n % bricks.size])
         :fetch(n) => model.fetch(bricks[n % bricks.size])
-        :next => _ = model.next()
+        :next(lease) => _ = model.next(lease)
         :done(n) => model.done(n % (model.served.size + 1))
         :suggest(n) => model.check_suggestions(Int(n) + 1)
+        :clock_forward(hours) => model.move_clock(hours)
+        :clock_back => model.move_clock(-1)
         :power_loss => {
           model.check_status()
           power_loss()
@@ -171,7 +201,11 @@ fn play(shape: Shape, seed: u8, head_start: u8, actions: [Action]) {
 
     model.check_status()
     model.check_staleness()
-    while model.next() {}
+    while model.next(1) {}
+
+    // Once every lease has ended, all that's unfinished comes around again.
+    model.move_clock(30)
+    while model.next(1) {}
   })
 }
 
@@ -183,7 +217,9 @@ test "the server agrees with the model" (shape: Shape, seed: u8, head_start: u8,
 test "the server agrees with the model through a whole volume, and a reimaging of it" {
   var actions = List<Action>()
   for n in 0..36 {
-    actions.extend([:suggest(3), :upload(u8(n)), :next, :next, :done(u8(n)), :fetch(u8(n / 2))])
+    actions.extend([:suggest(3), :upload(u8(n)), :next(3), :next(1)])
+    actions.extend([:done(u8(n)), :fetch(u8(n / 2))])
+    if n % 4 == 3 { actions.push(:clock_forward(1)) }
   }
 
   play(each(Shape.all), 7, 0, actions)
