@@ -27,12 +27,22 @@ pub Deliveries is store.Tables
 
 pub fn Deliveries.new() -> Deliveries { Deliveries {} }
 
+// Whether nothing has changed since `before`, except that there may be a new delivery with this id.
+pub spec fn Deliveries.adds_at_most(self, before: Deliveries, id: Int) -> Bool {
+  identical(self, before)
+    or (before.by_id.row(id) is none
+      and @by_id.differs_only_at(before.by_id, id)
+      and identical(@stale_log, before.stale_log))
+}
+
 // Returns the brick's current delivery, and makes one if it has none.
 pub fn Deliveries.record(edit self, brick: Brick) -> DeliveryId {
   claim @by_id.row(result) == Delivery { brick, is_stale: false }
   claim every id: Int {
     if (old @by_id).row(id) is some(was) { @by_id.row(id) == was }
   }
+
+  claim @adds_at_most(old self, result)
 
   if @by_id.find(it => it.current, brick) is some((current, _)) { return current }
   id = @by_id.size() + 1

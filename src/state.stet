@@ -144,6 +144,11 @@ pub fn State.deliver(edit self, brick: Brick) -> DeliveryId {
     @deliveries.by_id.row(result) == Delivery { brick, is_stale: false }
   }
 
+  // All that it may change is to add that delivery.
+  claim if fails { identical(self, old self) }
+  claim identical(self, State { ..old self, deliveries: @deliveries })
+  claim if succeeds { @deliveries.adds_at_most(old @deliveries, result) }
+
   if not @layout.has(brick) { fail Rejection.outside }
   if not @is_ready(brick) { fail Rejection.waiting }
   @deliveries.record(brick)
@@ -181,6 +186,27 @@ pub fn State.delivered_samples(self, id: DeliveryId) -> List<u8>? {
 
 // Delivers a ready brick that nobody has finished or is working on, if there is one.
 pub fn State.deliver_next(edit self, now: Moment, lease: Duration) -> DeliveryId? {
+  // It gives a current delivery of a brick that's ready and on offer, and leases just that brick.
+  claim if succeeds and result is some(id) {
+    @deliveries.by_id.row(id) is some(Delivery { brick, is_stale: false })
+      and @layout.has(brick)
+      and @has_every_source(brick)
+      and (old @work).is_on_offer(brick, now)
+      and @work.lease_ends(brick) == now + lease
+      and @work.differs_only_at(old @work, brick)
+      and @deliveries.adds_at_most(old @deliveries, id)
+  }
+
+  // It only comes back empty-handed if nothing is on offer, and has then changed nothing.
+  claim every brick: Brick {
+    if succeeds and (old @work).is_on_offer(brick, now) and now >= Moment.epoch() {
+      result is not none
+    }
+  }
+
+  claim if succeeds and result is none { identical(self, old self) }
+  claim identical(self, State { ..old self, deliveries: @deliveries, work: @work })
+
   brick = try @work.next(now)
   @work.lease(brick, now + lease)
   @deliver(brick)
@@ -188,6 +214,15 @@ pub fn State.deliver_next(edit self, now: Moment, lease: Duration) -> DeliveryId
 
 // Records that a delivery has been analyzed. Work on old samples doesn't count.
 pub fn State.finish(edit self, id: DeliveryId) {
+  claim succeeds == (@deliveries.by_id.row(id) is some(Delivery { is_stale: false, .. }))
+
+  // All that it may change is to take that delivery's brick out of the queue.
+  claim if fails { identical(self, old self) }
+  claim identical(self, State { ..old self, work: @work })
+  claim if succeeds and @deliveries.by_id.row(id) is some(Delivery { brick, .. }) {
+    not @work.has(brick) and @work.differs_only_at(old @work, brick)
+  }
+
   delivery = @delivery(id)
   if delivery.is_stale { fail Rejection.stale }
   @work.finish(delivery.brick)

@@ -19,12 +19,29 @@ pub WorkQueue is store.Tables
 
 pub fn WorkQueue.new() -> WorkQueue { WorkQueue {} }
 
+pub spec fn WorkQueue.has(self, brick: Brick) -> Bool { @bricks.row(brick) is not none }
+
+pub spec fn WorkQueue.lease_ends(self, brick: Brick) -> Moment? { @bricks.row(brick)?.lease_ends }
+
+pub spec fn WorkQueue.is_on_offer(self, brick: Brick, now: Moment) -> Bool {
+  @has(brick) and (@lease_ends(brick) is not some(end) or end <= now)
+}
+
+pub spec fn WorkQueue.differs_only_at(self, before: WorkQueue, brick: Brick) -> Bool {
+  @bricks.differs_only_at(before.bricks, brick)
+}
+
 pub fn WorkQueue.size(self) -> Size { @bricks.size() }
 
 // Offers the brick at once, even if it's leased.
 pub fn WorkQueue.release(edit self, brick: Brick) { @bricks.put(brick, Work {}) }
 
 pub fn WorkQueue.next(self, now: Moment) -> Brick? {
+  claim if result is some(brick) { @is_on_offer(brick, now) }
+  claim every brick: Brick {
+    if @is_on_offer(brick, now) and now >= Moment.epoch() { result is not none }
+  }
+
   @bricks.all_by(it => it.offered_at).through(now).limit(1).keys().first()
 }
 
