@@ -14,6 +14,16 @@ pub Samples is store.Tables
 
 pub fn Samples.new() -> Samples { Samples {} }
 
+// Whether every plane of the brick is stored, and is of the right size.
+pub spec fn Samples.has(self, layout: Layout, brick: Brick) -> Bool {
+  layout.has(brick) and every z: Coordinate {
+    if layout.region(brick).z.has(z) {
+      @planes.row((brick, z)) is some(plane)
+        and plane.bytes.size == layout.plane(layout.region(brick)).size()
+    }
+  }
+}
+
 // Whether `bytes`, as the samples of `region`, has what's stored for `source` wherever they
 // overlap.
 pub spec fn Samples.matches(
@@ -56,6 +66,7 @@ pub spec fn Samples.differs_only_at(self, before: Samples, brick: Brick) -> Bool
 pub fn Samples.write(edit self, layout: Layout, brick: Brick, bytes: [u8]) {
   require layout.has(brick), bytes.size == layout.byte_count(layout.region(brick))
   claim @matches(layout, brick, layout.region(brick), bytes)
+  claim @has(layout, brick)
   claim @differs_only_at(old self, brick)
 
   region = layout.region(brick)
@@ -145,7 +156,7 @@ fn Samples.read_padded_plane(self, layout: Layout, brick: Brick, z: Coordinate) 
       }
 
       source = Brick { x, y, z: layer }
-      plane = @planes.get((source, z)) else panic("every neighbor has been written")
+      plane = @planes.get((source, z)) else plane_is_missing()
 
       // No other brick of this layer has these bytes, so the earlier copies are left alone.
       prove every other: Brick {
@@ -162,3 +173,6 @@ fn Samples.read_padded_plane(self, layout: Layout, brick: Brick, z: Coordinate) 
 
   bytes
 }
+
+// This has a name so that `State.delivered_samples` can claim that it's never reached.
+pub fn plane_is_missing() -> never { panic("every neighbor has been written") }

@@ -1,4 +1,6 @@
 // The stored data, and the changes that can be made to it.
+part guarantees
+
 import server/saved_state
 import server/store
 import ./deliveries { Deliveries, Delivery, DeliveryId }
@@ -47,11 +49,20 @@ pub State is saved_state.Stored {
     })
 
     tx.guard_rule("a delivery only ever changes by going stale", stale_is_final)
+
+    // These cost nothing at run time. `stet prove` shows that no change can break them.
+    if not tx.skips_proof {
+      proved require if before.is_valid() { after.is_valid() }
+    }
   }
 }
 
 // Returns false, and changes nothing, if bricks have already arrived for another layout.
 pub fn State.set_layout(edit self, layout: Layout) -> Bool {
+  claim result == (@arrivals.count_in(:all) == 0 or old @layout == layout)
+  claim identical(self, State { ..old self, layout: if result { layout } else { old @layout } })
+  claim if (old self).is_valid() { @is_valid() }
+
   if @arrivals.size() == 0 { @layout = layout }
   @layout == layout
 }
@@ -90,6 +101,8 @@ pub fn State.accept(edit self, upload: Upload, version: Version) {
     }
   }
 
+  claim if (old self).is_valid() { @is_valid() }
+
   brick = upload.brick
   arrival = Arrival { version, checksum: upload.checksum }
   stored = @arrivals.get(brick)
@@ -104,6 +117,10 @@ pub fn State.accept(edit self, upload: Upload, version: Version) {
 
   // Any of these that's ready has either just become so, or has new samples to analyze.
   for padded in neighborhood.bricks() {
+    invariant every other: Brick {
+      if @work.has(other) { (old @work).has(other) or @can_deliver(other) }
+    }
+
     if @is_ready(padded) { @work.release(padded) }
   }
 }
@@ -148,6 +165,7 @@ pub fn State.deliver(edit self, brick: Brick) -> DeliveryId {
   claim if fails { identical(self, old self) }
   claim identical(self, State { ..old self, deliveries: @deliveries })
   claim if succeeds { @deliveries.adds_at_most(old @deliveries, result) }
+  claim if (old self).is_valid() { @is_valid() }
 
   if not @layout.has(brick) { fail Rejection.outside }
   if not @is_ready(brick) { fail Rejection.waiting }
@@ -176,6 +194,9 @@ pub fn State.delivered_samples(self, id: DeliveryId) -> List<u8>? {
       some(bytes) => not is_stale and @is_exact(brick, bytes)
     }
   }
+
+  // It never looks for samples that aren't there.
+  claim if @is_valid() { samples.plane_is_missing never called }
 
   delivery = @delivery(id)
   if delivery.is_stale { return none }
@@ -206,6 +227,7 @@ pub fn State.deliver_next(edit self, now: Moment, lease: Duration) -> DeliveryId
 
   claim if succeeds and result is none { identical(self, old self) }
   claim identical(self, State { ..old self, deliveries: @deliveries, work: @work })
+  claim if (old self).is_valid() { succeeds and @is_valid() }
 
   brick = try @work.next(now)
   @work.lease(brick, now + lease)
@@ -222,6 +244,8 @@ pub fn State.finish(edit self, id: DeliveryId) {
   claim if succeeds and @deliveries.by_id.row(id) is some(Delivery { brick, .. }) {
     not @work.has(brick) and @work.differs_only_at(old @work, brick)
   }
+
+  claim if (old self).is_valid() { @is_valid() }
 
   delivery = @delivery(id)
   if delivery.is_stale { fail Rejection.stale }
