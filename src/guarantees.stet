@@ -1,5 +1,8 @@
-// What's true of every state that the server can save. `State.rules` has every change prove it.
+// What's true of every state that the server can save, and of every change to one. `State.rules`
+// has each change prove all of it, whichever request makes it.
 part of state
+
+// ## Every state
 
 pub spec fn State.is_valid(self) -> Bool {
   @arrivals_have_samples() and @deliveries_are_ready() and @work_is_ready()
@@ -27,5 +30,62 @@ spec fn State.deliveries_are_ready(self) -> Bool {
 spec fn State.work_is_ready(self) -> Bool {
   every brick: Brick {
     if @work.has(brick) { @can_deliver(brick) }
+  }
+}
+
+// ## Every change
+
+spec fn State.has_new_version(self, before: State, brick: Brick) -> Bool {
+  @arrivals.row(brick) != before.arrivals.row(brick)
+}
+
+// Whether the change replaced a brick that the padded brick has a sample of.
+spec fn State.replaces_source_of(self, before: State, padded: Brick) -> Bool {
+  any source: Brick {
+    @layout.uses(padded, source)
+      and before.arrivals.row(source) is not none
+      and @has_new_version(before, source)
+  }
+}
+
+spec fn State.samples_change_only_by_upload(self, before: State) -> Bool {
+  every brick: Brick {
+    @has_new_version(before, brick) or @samples.same_at(before.samples, brick)
+  }
+}
+
+// A delivery begins as current, and goes stale exactly when a brick that it used is replaced.
+spec fn State.marks_precisely(self, before: State) -> Bool {
+  every id: Int {
+    match before.deliveries.by_id.row(id) {
+      some(was) => {
+        is_stale = was.is_stale or @replaces_source_of(before, was.brick)
+        @deliveries.by_id.row(id) == Delivery { ..was, is_stale }
+      }
+      none => @deliveries.by_id.row(id) is not some(Delivery { is_stale: true, .. })
+    }
+  }
+}
+
+// The harm that marking is there to prevent: nobody is told that a delivery is current once the
+// samples that they were sent are no longer the volume's. Every change meets these requirements.
+pub proof fn current_deliveries_still_hold(before: State, after: State, id: Int, sent: [u8]) {
+  require before.is_valid()
+  require before.arrivals.count_in(:all) == 0 or after.layout == before.layout
+  require after.samples_change_only_by_upload(before), after.marks_precisely(before)
+  claim if before.deliveries.by_id.row(id) is some(was) and before.is_exact(was.brick, sent) {
+    after.deliveries.by_id.row(id) is some(now)
+      and (now.is_stale or after.is_exact(now.brick, sent))
+  }
+
+  if before.deliveries.by_id.row(id) is some(was) {
+    prove before.layout.uses(was.brick, was.brick)
+    prove before.arrivals.row(was.brick) is not none
+    prove after.layout == before.layout
+    if not after.replaces_source_of(before, was.brick) {
+      prove every source: Brick {
+        if before.layout.uses(was.brick, source) { after.samples.same_at(before.samples, source) }
+      }
+    }
   }
 }

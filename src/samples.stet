@@ -57,10 +57,14 @@ spec fn Samples.plane_matches(
     and rectangle.agree(bytes, area, plane.bytes, layout.plane(layout.region(source)))
 }
 
-pub spec fn Samples.differs_only_at(self, before: Samples, brick: Brick) -> Bool {
-  every other: Brick, z: Coordinate {
-    if other != brick { @planes.row((other, z)) == before.planes.row((other, z)) }
+pub spec fn Samples.same_at(self, before: Samples, brick: Brick) -> Bool {
+  every z: Coordinate {
+    identical(@planes.row((brick, z)), before.planes.row((brick, z)))
   }
+}
+
+pub spec fn Samples.differs_only_at(self, before: Samples, brick: Brick) -> Bool {
+  every other: Brick { other == brick or @same_at(before, other) }
 }
 
 pub fn Samples.write(edit self, layout: Layout, brick: Brick, bytes: [u8]) {

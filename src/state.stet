@@ -36,23 +36,30 @@ pub State is saved_state.Stored {
   // This runs after every change, and nothing is saved if a rule is broken.
   fn rules(before: State, after: State, edit tx: saved_state.Tx) {
     layout_is_fixed = before.arrivals.size() == 0 or after.layout == before.layout
-    tx.guard_rule("the layout never changes once a brick has arrived", layout_is_fixed)
+    kept_layout =
+      tx.keeps_rule("the layout never changes once a brick has arrived", layout_is_fixed)
+    proved require kept_layout
 
     versions_rise = after.arrivals.all_changes(before.arrivals, (_, was, now) => {
       now is some(arrival) and arrival.version - 1 == (was?.version else 0)
     })
 
-    tx.guard_rule("a brick is only ever replaced by its next version", versions_rise)
+    kept_versions =
+      tx.keeps_rule("a brick is only ever replaced by its next version", versions_rise)
+    proved require kept_versions
 
     stale_is_final = after.deliveries.by_id.all_changes(before.deliveries.by_id, (_, was, now) => {
       was is not some(delivery) or now == Delivery { ..delivery, is_stale: true }
     })
 
-    tx.guard_rule("a delivery only ever changes by going stale", stale_is_final)
+    kept_deliveries = tx.keeps_rule("a delivery only ever changes by going stale", stale_is_final)
+    proved require kept_deliveries
 
     // These cost nothing at run time. `stet prove` shows that no change can break them.
     if not tx.skips_proof {
       proved require if before.is_valid() { after.is_valid() }
+      proved require after.samples_change_only_by_upload(before)
+      proved require after.marks_precisely(before)
     }
   }
 }
