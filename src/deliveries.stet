@@ -27,6 +27,56 @@ pub Deliveries is store.Tables
 
 pub fn Deliveries.new() -> Deliveries { Deliveries {} }
 
+pub spec fn Deliveries.is_valid(self) -> Bool {
+  @is_numbered_from_one() and @has_one_current_per_brick() and @lists_each_stale_once()
+}
+
+spec fn Deliveries.is_numbered_from_one(self) -> Bool {
+  every n: Int {
+    (@by_id.row(n) is not none) == (1 <= n <= @by_id.count_in(:all))
+      and (@stale_log.row(n) is not none) == (1 <= n <= @stale_log.count_in(:all))
+  }
+}
+
+spec fn Deliveries.has_one_current_per_brick(self) -> Bool {
+  every a: Int, b: Int {
+    if @is_current(a) and @by_id.row(a) == @by_id.row(b) { a == b }
+  }
+}
+
+spec fn Deliveries.lists_each_stale_once(self) -> Bool {
+  lists_only_stale = every position: Int {
+    if @stale_log.row(position) is some(id) { @is_stale(id) }
+  }
+
+  lists_every_stale = every id: Int {
+    if @is_stale(id) {
+      any position: Int { @stale_log.row(position) is some(listed) and listed == id }
+    }
+  }
+
+  has_no_repeats = every a: Int, b: Int {
+    if @stale_log.row(a) is not none and @stale_log.row(a) == @stale_log.row(b) { a == b }
+  }
+
+  lists_only_stale and lists_every_stale and has_no_repeats
+}
+
+pub spec fn Deliveries.is_current(self, id: Int) -> Bool {
+  @by_id.row(id) is some(delivery) and not delivery.is_stale
+}
+
+pub spec fn Deliveries.is_stale(self, id: Int) -> Bool {
+  @by_id.row(id) is some(delivery) and delivery.is_stale
+}
+
+// Whether the stale list has all that it had before, at the same positions.
+pub spec fn Deliveries.keeps_stale_list(self, before: Deliveries) -> Bool {
+  every position: Int {
+    if before.stale_log.row(position) is some(id) { @stale_log.row(position) == id }
+  }
+}
+
 // Whether nothing has changed since `before`, except that there may be a new delivery with this id.
 pub spec fn Deliveries.adds_at_most(self, before: Deliveries, id: Int) -> Bool {
   identical(self, before)
@@ -43,6 +93,7 @@ pub fn Deliveries.record(edit self, brick: Brick) -> DeliveryId {
   }
 
   claim @adds_at_most(old self, result)
+  claim if (old self).is_valid() { @is_valid() }
 
   if @by_id.find(it => it.current, brick) is some((current, _)) { return current }
   id = @by_id.size() + 1
@@ -60,8 +111,13 @@ pub fn Deliveries.mark_stale(edit self, block: Block) {
     }
   }
 
+  claim @keeps_stale_list(old self)
+  claim if (old self).is_valid() { @is_valid() }
+
   bricks = block.bricks()
   for done, brick in bricks {
+    invariant @keeps_stale_list(old self)
+    invariant if (old self).is_valid() { @is_valid() }
     invariant every id: Int {
       match (old @by_id).row(id) {
         some(was) => {

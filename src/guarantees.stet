@@ -5,7 +5,10 @@ part of state
 // ## Every state
 
 pub spec fn State.is_valid(self) -> Bool {
-  @arrivals_have_samples() and @deliveries_are_ready() and @work_is_ready()
+  @arrivals_have_samples()
+    and @deliveries.is_valid()
+    and @deliveries_are_ready()
+    and @work_is_ready()
 }
 
 pub proof fn new_state_is_valid() { claim State {}.is_valid() }
@@ -62,7 +65,7 @@ spec fn State.marks_precisely(self, before: State) -> Bool {
         is_stale = was.is_stale or @replaces_source_of(before, was.brick)
         @deliveries.by_id.row(id) == Delivery { ..was, is_stale }
       }
-      none => @deliveries.by_id.row(id) is not some(Delivery { is_stale: true, .. })
+      none => not @deliveries.is_stale(id)
     }
   }
 }

@@ -60,6 +60,7 @@ pub State is saved_state.Stored {
       proved require if before.is_valid() { after.is_valid() }
       proved require after.samples_change_only_by_upload(before)
       proved require after.marks_precisely(before)
+      proved require after.deliveries.keeps_stale_list(before.deliveries)
     }
   }
 }
@@ -243,7 +244,7 @@ pub fn State.deliver_next(edit self, now: Moment, lease: Duration) -> DeliveryId
 
 // Records that a delivery has been analyzed. Work on old samples doesn't count.
 pub fn State.finish(edit self, id: DeliveryId) {
-  claim succeeds == (@deliveries.by_id.row(id) is some(Delivery { is_stale: false, .. }))
+  claim succeeds == @deliveries.is_current(id)
 
   // All that it may change is to take that delivery's brick out of the queue.
   claim if fails { identical(self, old self) }
