@@ -9,6 +9,11 @@ pub type DeliveryId = Int where it >= 1
 // so a brick has at most one that's current, however often it's fetched.
 pub data Delivery { brick: Brick, is_stale: Bool = false }
 
+// A place in the stale list. Its first entry is at 1, so all of them come after 0.
+pub type Position = Int where it >= 0
+
+pub data StaleEntry { position: Position, id: DeliveryId, brick: Brick }
+
 data DeliveryIndexes { current: store.Index<Brick> }
 
 DeliveryIndexes is store.Indexes<Int, Delivery> {
@@ -133,3 +138,26 @@ pub fn Deliveries.mark_stale(edit self, block: Block) {
     @stale_log.insert(@stale_log.size() + 1, id)
   }
 }
+
+// Returns the first `limit` entries of the stale list that come after the position `after`.
+pub fn Deliveries.stale_page(self, after: Position, limit: Size) -> List<StaleEntry> {
+  claim result.size == limit or @stale_log.count_in(:all) <= after + result.size
+  claim result.size <= limit
+  claim every i, entry in result {
+    entry.position == after + 1 + i
+      and @stale_log.row(entry.position) == entry.id
+      and @by_id.row(entry.id)?.brick == entry.brick
+  }
+
+  claim if @is_valid() { stale_entry_is_missing never called }
+
+  count = (@stale_log.size() - after).clamp(0, limit)
+  List.filled_by(count, i => {
+    position = after + 1 + i
+    id = @stale_log.get(position) else stale_entry_is_missing()
+    delivery = @by_id.get(id) else stale_entry_is_missing()
+    StaleEntry { position, id, brick: delivery.brick }
+  })
+}
+
+fn stale_entry_is_missing() -> never { panic("each position in the stale list has a delivery") }

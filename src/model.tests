@@ -18,6 +18,7 @@ type Model {
   served: List<Served> = [],  // The delivery with id 1 is first.
   leases: List<Lease> = [],   // Each brick's latest, in the order that they were taken.
   finished: Set<Point> = Set(),
+  stale_list: List<Text> = [],  // The lines that a caller who follows it has been sent.
   hour: Int = 0,
 }
 
@@ -37,12 +38,22 @@ fn Model.upload(edit self, brick: Point) {
   expect upload(show(brick), @whole.brick_bytes(brick), version) == "OK"
 
   users = @whole.bricks().filter(padded => @whole.sources(padded).has(brick))
-  for edit served in @served {
-    if users.has(served.brick) { served.is_stale = true }
-  }
+  @mark_stale(users)
 
   @leases.retain(lease => not users.has(lease.brick))
   @finished.retain(padded => not users.has(padded))
+}
+
+// A caller who follows the stale list is told of just these bricks' current deliveries.
+fn Model.mark_stale(edit self, bricks: [Point]) {
+  seen = @stale_list.size
+  for brick in bricks {
+    index = @served.find(Served { brick }) else continue
+    @served[index].is_stale = true
+    @stale_list.push("{@stale_list.size + 1} {index + 1} {show(brick)}")
+  }
+
+  expect send("STALE {seen}\n") == listing(@stale_list[seen..])
 }
 
 fn Model.retry(self, brick: Point) {
@@ -122,15 +133,12 @@ fn Model.check_suggestions(self, count: Int) {
 }
 
 fn Model.check_staleness(self) {
-  var expected = List<Text>()
   for index, served in @served {
     state = if served.is_stale { "stale" } else { "current" }
     expect send("DELIVERY {index + 1}\n") == "OK {show(served.brick)} {state}"
-    if served.is_stale { expected.push("{index + 1} {show(served.brick)}") }
   }
 
-  listed = send("STALE 0\n").lines()[1..].map(line => Text(line.cut(' ').1 else ""))
-  expect listed.sorted() == expected.sorted()
+  expect send("STALE 0\n") == listing(@stale_list)
 }
 
 fn Model.check_status(self) {

@@ -1,6 +1,6 @@
 // Parses the line that begins each request. README.md describes the protocol.
 import codec
-import ./deliveries { DeliveryId }
+import ./deliveries { DeliveryId, Position }
 import ./geometry { Brick, Triple }
 import ./layout
 import ./state { Version }
@@ -23,7 +23,7 @@ pub type Request =
   | query(Query)
 
 // A request that only looks something up.
-pub type Query = layout | brick(Brick) | delivery(DeliveryId) | stale(after: Int) | status
+pub type Query = layout | brick(Brick) | delivery(DeliveryId) | stale(after: Position) | status
 
 pub fn parse(line: [u8]) -> Request? {
   match (try line.utf8()).words().list() {
@@ -43,7 +43,7 @@ pub fn parse(line: [u8]) -> Request? {
     ["LAYOUT"] => :query(:layout)
     ["BRICK", brick] => :query(:brick(try parse_brick(brick)))
     ["DELIVERY", id] => :query(:delivery(try parse_id(id)))
-    ["STALE", after] => :query(:stale(try parse_number(after)))
+    ["STALE", after] => :query(:stale(try Position.of(try parse_number(after))))
     ["STATUS"] => :query(:status)
     else => none
   }

@@ -17,8 +17,8 @@ pub fn answer(state: State, query: Query) -> Text {
       "OK {delivery.brick} {if delivery.is_stale { "stale" } else { "current" }}\n"
     }
     :stale(after) => {
-      page = state.deliveries.stale_log.all().after(after).limit(stale_page_size).to_list()
-      listing(page.map(((position, id)) => "{position} {id} {state.delivery(id).brick}"))
+      page = state.deliveries.stale_page(after, stale_page_size)
+      listing(page.map(entry => "{entry.position} {entry.id} {entry.brick}"))
     }
     :status => {
       "OK bricks={state.layout.brick_count()} arrived={state.arrivals.size()} "
