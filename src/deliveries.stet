@@ -75,6 +75,10 @@ pub spec fn Deliveries.is_stale(self, id: Int) -> Bool {
   @by_id.row(id) is some(delivery) and delivery.is_stale
 }
 
+pub spec fn Deliveries.has_current(self, brick: Brick) -> Bool {
+  any id: Int { @by_id.row(id) == Delivery { brick, is_stale: false } }
+}
+
 // Whether the stale list has all that it had before, at the same positions.
 pub spec fn Deliveries.keeps_stale_list(self, before: Deliveries) -> Bool {
   every position: Int {

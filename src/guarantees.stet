@@ -9,6 +9,7 @@ pub spec fn State.is_valid(self) -> Bool {
     and @deliveries.is_valid()
     and @deliveries_are_ready()
     and @work_is_ready()
+    and @ready_bricks_are_remembered()
 }
 
 pub proof fn new_state_is_valid() { claim State {}.is_valid() }
@@ -36,6 +37,13 @@ spec fn State.work_is_ready(self) -> Bool {
   }
 }
 
+// The only way out of the queue is to be finished, which takes a current delivery.
+spec fn State.ready_bricks_are_remembered(self) -> Bool {
+  every brick: Brick {
+    if @can_deliver(brick) { @work.has(brick) or @deliveries.has_current(brick) }
+  }
+}
+
 // ## Every change
 
 spec fn State.has_new_version(self, before: State, brick: Brick) -> Bool {
@@ -48,6 +56,27 @@ spec fn State.replaces_source_of(self, before: State, padded: Brick) -> Bool {
     @layout.uses(padded, source)
       and before.arrivals.row(source) is not none
       and @has_new_version(before, source)
+  }
+}
+
+// Whether the padded brick is ready, and the change brought it samples that nobody has analyzed.
+spec fn State.has_new_work(self, before: State, padded: Brick) -> Bool {
+  @can_deliver(padded) and any source: Brick {
+    @layout.uses(padded, source) and @has_new_version(before, source)
+  }
+}
+
+// New samples put a brick on offer at once, even if it was leased or done. Nothing else adds a
+// brick to the queue, and only one with a current delivery can leave it.
+spec fn State.queues_precisely(self, before: State) -> Bool {
+  every brick: Brick {
+    if @has_new_work(before, brick) {
+      @work.is_released(brick)
+    } else if before.work.has(brick) {
+      @work.has(brick) or before.deliveries.has_current(brick)
+    } else {
+      not @work.has(brick)
+    }
   }
 }
 

@@ -13,6 +13,10 @@ import ./geometry { Triple }
 import ./layout { Layout, SampleBytes }
 import ./state { database }
 import ./talk
+import ./work
+
+// No request but DONE takes a brick out of the queue.
+claim never uses work.WorkQueue.finish except [state.State.finish]
 
 data Options is cli.Cli {
   listen: net.Address,        // where clients connect

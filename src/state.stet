@@ -61,6 +61,7 @@ pub State is saved_state.Stored {
       proved require after.samples_change_only_by_upload(before)
       proved require after.marks_precisely(before)
       proved require after.deliveries.keeps_stale_list(before.deliveries)
+      proved require after.queues_precisely(before)
     }
   }
 }
@@ -109,6 +110,15 @@ pub fn State.accept(edit self, upload: Upload, version: Version) {
     }
   }
 
+  // It offers precisely the ready bricks that have new samples, and ends nobody else's lease.
+  claim every padded: Brick {
+    if succeeds and not is_repeat and @layout.uses(padded, upload.brick) and @can_deliver(padded) {
+      @work.is_released(padded)
+    } else {
+      @work.same_at(old @work, padded)
+    }
+  }
+
   claim if (old self).is_valid() { @is_valid() }
 
   brick = upload.brick
@@ -124,9 +134,14 @@ pub fn State.accept(edit self, upload: Upload, version: Version) {
   if stored is not none { @deliveries.mark_stale(neighborhood) }
 
   // Any of these that's ready has either just become so, or has new samples to analyze.
-  for padded in neighborhood.bricks() {
+  users = neighborhood.bricks()
+  for done, padded in users {
     invariant every other: Brick {
-      if @work.has(other) { (old @work).has(other) or @can_deliver(other) }
+      if users[..done].has(other) and @can_deliver(other) {
+        @work.is_released(other)
+      } else {
+        @work.same_at(old @work, other)
+      }
     }
 
     if @is_ready(padded) { @work.release(padded) }

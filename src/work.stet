@@ -23,12 +23,20 @@ pub spec fn WorkQueue.has(self, brick: Brick) -> Bool { @bricks.row(brick) is no
 
 pub spec fn WorkQueue.lease_ends(self, brick: Brick) -> Moment? { @bricks.row(brick)?.lease_ends }
 
+pub spec fn WorkQueue.is_released(self, brick: Brick) -> Bool {
+  @has(brick) and @lease_ends(brick) is none
+}
+
 pub spec fn WorkQueue.is_on_offer(self, brick: Brick, now: Moment) -> Bool {
   @has(brick) and (@lease_ends(brick) is not some(end) or end <= now)
 }
 
 pub spec fn WorkQueue.differs_only_at(self, before: WorkQueue, brick: Brick) -> Bool {
   @bricks.differs_only_at(before.bricks, brick)
+}
+
+pub spec fn WorkQueue.same_at(self, before: WorkQueue, brick: Brick) -> Bool {
+  @bricks.row(brick) == before.bricks.row(brick)
 }
 
 pub fn WorkQueue.size(self) -> Size { @bricks.size() }
