@@ -59,6 +59,7 @@ pub fn Block.has(self, brick: Brick) -> Bool {
 
 pub fn Block.bricks(self) -> List<Brick> {
   claim every brick: Brick { result.has(brick) == @has(brick) }
+  claim result.all_distinct(brick => brick)
 
   var bricks = List<Brick>()
   for z in @z.start..@z.end {
@@ -67,6 +68,8 @@ pub fn Block.bricks(self) -> List<Brick> {
         invariant every brick: Brick {
           bricks.has(brick) == (@has(brick) and (brick.z, brick.y, brick.x) < (z, y, x))
         }
+
+        invariant bricks.all_distinct(brick => brick)
 
         bricks.push(Brick { x, y, z })
       }

@@ -132,9 +132,19 @@ pub fn Layout.index_of(self, brick: Brick) -> Int {
 
 pub fn Layout.brick_at(self, index: Size) -> Brick {
   require index < @brick_count()
+  claim @has(result) and @index_of(result) == index
 
   row = index / @x.brick_count()
   Brick { x: index % @x.brick_count(), y: row % @y.brick_count(), z: row / @y.brick_count() }
+}
+
+// Each brick of the volume has a number, and no other brick has that one.
+pub proof fn brick_is_numbered(layout: Layout, brick: Brick) {
+  require layout.has(brick)
+  claim 0 <= layout.index_of(brick) < layout.brick_count()
+  claim every other: Brick {
+    if layout.has(other) and layout.index_of(other) == layout.index_of(brick) { other == brick }
+  }
 }
 
 // The samples that belong to the brick itself.

@@ -1,7 +1,7 @@
 // Ranks the missing bricks by how much work each would unlock. The ranking is worked out afresh
 // from the bricks that have arrived, so there are no running totals to keep in step.
 import ./geometry { Brick }
-import ./layout { Layout }
+import ./layout { Layout, brick_is_numbered }
 
 pub type Count = Int where 1 <= it <= 10_000
 
@@ -11,6 +11,40 @@ pub data Suggestion {
   unlocks: Int,
   // The fewest bricks that any padded brick which needs this one is waiting for.
   fewest_missing: Int,
+}
+
+// Whether the brick is in the volume, and hasn't arrived.
+pub spec fn is_missing(layout: Layout, has_arrived: [Bool], brick: Brick) -> Bool {
+  layout.has(brick) and has_arrived.get(layout.index_of(brick)) == false
+}
+
+// Whether the padded brick would be ready if this brick arrived.
+pub spec fn waits_only_for(
+  layout: Layout,
+  has_arrived: [Bool],
+  padded: Brick,
+  brick: Brick,
+) -> Bool {
+  every source: Brick {
+    if layout.uses(padded, source) and is_missing(layout, has_arrived, source) { source == brick }
+  }
+}
+
+// How many of the padded bricks that use this brick are waiting for no other.
+pub spec fn unlocked_by(layout: Layout, has_arrived: [Bool], brick: Brick) -> Int {
+  if not layout.has(brick) { return 0 }
+  layout.neighborhood(brick)
+    .bricks()
+    .count(padded => waits_only_for(layout, has_arrived, padded, brick))
+}
+
+spec fn counts_are_right(layout: Layout, has_arrived: [Bool], missing_counts: [u8]) -> Bool {
+  every padded: Brick, brick: Brick {
+    if layout.uses(padded, brick) and is_missing(layout, has_arrived, brick) {
+      (missing_counts.get(layout.index_of(padded)) == 1)
+        == waits_only_for(layout, has_arrived, padded, brick)
+    }
+  }
 }
 
 // At the start no single brick unlocks anything. `fewest_missing` then steers the uploads toward
@@ -23,10 +57,7 @@ fn comes_before(a: Suggestion, b: Suggestion) -> Bool {
 pub fn best(layout: Layout, has_arrived: [Bool], count: Count) -> List<Suggestion> {
   require has_arrived.size == layout.brick_count()
 
-  missing_counts = List.filled_by(has_arrived.size, index => {
-    neighborhood = layout.neighborhood(layout.brick_at(index))
-    u8(neighborhood.bricks().count(source => not has_arrived[layout.index_of(source)]))
-  })
+  missing_counts = count_missing(layout, has_arrived)
 
   // The worst of those kept is on top, ready to be dropped.
   var kept = Heap<Suggestion>()
@@ -41,9 +72,77 @@ pub fn best(layout: Layout, has_arrived: [Bool], count: Count) -> List<Suggestio
   suggestions
 }
 
+// Returns how many bricks each padded brick is waiting for.
+fn count_missing(layout: Layout, has_arrived: [Bool]) -> List<u8> {
+  require has_arrived.size == layout.brick_count()
+  claim counts_are_right(layout, has_arrived, result)
+
+  counts = List.filled_by(
+    has_arrived.size,
+    index => missing_sources(layout, has_arrived, layout.brick_at(index)),
+  )
+  prove every padded: Brick {
+    if layout.has(padded) {
+      0 <= layout.index_of(padded) < counts.size
+        and layout.brick_at(layout.index_of(padded)) == padded
+    }
+  } by {
+    brick_is_numbered(layout, padded)
+  }
+
+  counts
+}
+
+fn missing_sources(layout: Layout, has_arrived: [Bool], padded: Brick) -> u8 {
+  require layout.has(padded)
+  claim every brick: Brick {
+    if layout.uses(padded, brick) and is_missing(layout, has_arrived, brick) {
+      (result == 1) == waits_only_for(layout, has_arrived, padded, brick)
+    }
+  }
+
+  sources = layout.neighborhood(padded).bricks()
+  count = sources.count(source => not has_arrived[layout.index_of(source)])
+  prove count == sources.count(source => is_missing(layout, has_arrived, source))
+  proof counts_one(sources, source => is_missing(layout, has_arrived, source))
+  u8(count)
+}
+
+proof fn counts_one(bricks: [Brick], test: fn(Brick) -> Bool) {
+  require bricks.all_distinct(brick => brick)
+  claim every brick in bricks {
+    if test(brick) {
+      (bricks.count(test) == 1) == every other in bricks { other == brick or not test(other) }
+    }
+  }
+}
+
 fn rate(layout: Layout, missing_counts: [u8], brick: Brick) -> Suggestion {
-  counts =
-    layout.neighborhood(brick).bricks().map(padded => missing_counts[layout.index_of(padded)])
+  claim result.brick == brick
+  claim every has_arrived: List<Bool> {
+    if counts_are_right(layout, has_arrived, missing_counts)
+        and is_missing(layout, has_arrived, brick) {
+      result.unlocks == unlocked_by(layout, has_arrived, brick)
+    }
+  }
+
+  users = layout.neighborhood(brick).bricks()
+  counts = users.map(padded => missing_counts[layout.index_of(padded)])
   fewest_missing = counts.min() else panic("a brick is in its own neighborhood")
-  Suggestion { brick, unlocks: counts.count(missing => missing == 1), fewest_missing }
+  unlocks = counts.count(missing => missing == 1)
+  prove unlocks == users.count(padded => missing_counts.get(layout.index_of(padded)) == 1)
+  prove every has_arrived: List<Bool> {
+    if counts_are_right(layout, has_arrived, missing_counts)
+        and is_missing(layout, has_arrived, brick) {
+      unlocks == users.count(padded => waits_only_for(layout, has_arrived, padded, brick))
+    }
+  } by {
+    count_same(
+      users,
+      padded => missing_counts.get(layout.index_of(padded)) == 1,
+      padded => waits_only_for(layout, has_arrived, padded, brick),
+    )
+  }
+
+  Suggestion { brick, unlocks, fewest_missing }
 }
