@@ -8,7 +8,7 @@ pub type Count = Int where 1 <= it <= 10_000
 pub data Suggestion {
   brick: Brick,
   // How many padded bricks are waiting for this one alone.
-  unlocks: Int,
+  unlocks: Size,
   // The fewest bricks that any padded brick which needs this one is waiting for.
   fewest_missing: Int,
 }
@@ -38,6 +38,15 @@ pub spec fn unlocked_by(layout: Layout, has_arrived: [Bool], brick: Brick) -> In
     .count(padded => waits_only_for(layout, has_arrived, padded, brick))
 }
 
+// Whether the list is full, and everything in it unlocks at least this much.
+pub spec fn outranks(list: [Suggestion], count: Count, unlocks: Int) -> Bool {
+  list.size == count and every it in list { it.unlocks >= unlocks }
+}
+
+pub spec fn has_or_outranks(list: [Suggestion], count: Count, brick: Brick, unlocks: Int) -> Bool {
+  outranks(list, count, unlocks) or any it in list { it.brick == brick }
+}
+
 spec fn counts_are_right(layout: Layout, has_arrived: [Bool], missing_counts: [u8]) -> Bool {
   every padded: Brick, brick: Brick {
     if layout.uses(padded, brick) and is_missing(layout, has_arrived, brick) {
@@ -53,23 +62,84 @@ fn comes_before(a: Suggestion, b: Suggestion) -> Bool {
   (-a.unlocks, a.fewest_missing, a.brick) < (-b.unlocks, b.fewest_missing, b.brick)
 }
 
+fn comes_after(a: Suggestion, b: Suggestion) -> Bool { comes_before(b, a) }
+
 // Returns the best missing bricks, best first. `has_arrived` is indexed by `Layout.index_of`.
 pub fn best(layout: Layout, has_arrived: [Bool], count: Count) -> List<Suggestion> {
   require has_arrived.size == layout.brick_count()
+  claim result.size <= count and result.all_distinct(it => it.brick)
+  claim every it in result {
+    is_missing(layout, has_arrived, it.brick)
+      and it.unlocks == unlocked_by(layout, has_arrived, it.brick)
+  }
+
+  claim every later in 0..result.size {
+    every i in 0..later { result[i].unlocks >= result[later].unlocks }
+  }
+
+  claim every brick: Brick {
+    if is_missing(layout, has_arrived, brick) {
+      has_or_outranks(result, count, brick, unlocked_by(layout, has_arrived, brick))
+    }
+  }
 
   missing_counts = count_missing(layout, has_arrived)
-
-  // The worst of those kept is on top, ready to be dropped.
   var kept = Heap<Suggestion>()
   for index, is_here in has_arrived {
+    invariant is_heap(kept.items(), comes_after)
+    invariant kept.size <= count and kept.items().all_distinct(it => it.brick)
+    invariant every it in kept.items() {
+      layout.index_of(it.brick) < index
+        and is_missing(layout, has_arrived, it.brick)
+        and it.unlocks == unlocked_by(layout, has_arrived, it.brick)
+    }
+
+    invariant every brick: Brick {
+      if is_missing(layout, has_arrived, brick) and layout.index_of(brick) < index {
+        has_or_outranks(kept.items(), count, brick, unlocked_by(layout, has_arrived, brick))
+      }
+    }
+
+    proof brick_is_numbered(layout, layout.brick_at(index))
     if is_here { continue }
-    kept.push(rate(layout, missing_counts, layout.brick_at(index)), (a, b) => comes_before(b, a))
-    if kept.size > count { kept.pop((a, b) => comes_before(b, a)) }
+    keep_best(edit kept, count, rate(layout, missing_counts, layout.brick_at(index)))
   }
 
   var suggestions = kept.into_list()
   suggestions.sort_with(comes_before)
   suggestions
+}
+
+// The worst of those kept is on top, ready to be dropped.
+fn keep_best(edit kept: Heap<Suggestion>, count: Count, candidate: Suggestion) {
+  proved require is_heap(kept.items(), comes_after)
+  proved require kept.size <= count and (kept.items() + [candidate]).all_distinct(it => it.brick)
+  claim is_heap(kept.items(), comes_after)
+  claim kept.size <= count and kept.items().all_distinct(it => it.brick)
+  claim every it in kept.items() { it == candidate or (old kept).items().has(it) }
+  claim has_or_outranks(kept.items(), count, candidate.brick, candidate.unlocks)
+  claim every it in (old kept).items() {
+    has_or_outranks(kept.items(), count, it.brick, it.unlocks)
+  }
+
+  claim every unlocks: Int {
+    if outranks((old kept).items(), count, unlocks) { outranks(kept.items(), count, unlocks) }
+  }
+
+  spec all = kept.items() + [candidate]
+  prove is_strict_weak_order(all, comes_after)
+  kept.push(candidate, comes_after)
+  spec pushed = kept.items()
+  proof permutation_distinct(pushed, all, it => it.brick)
+  if kept.size <= count { return }
+
+  prove is_strict_weak_order(pushed, comes_after)
+  kept.pop(comes_after)
+  spec dropped = pushed[0]
+  proof permutation_distinct(kept.items() + [dropped], pushed, it => it.brick)
+  prove every it in kept.items() { it.unlocks >= dropped.unlocks and it != dropped }
+  prove every it in all { it == dropped or kept.items().has(it) }
+  prove dropped == candidate or (old kept).items().has(dropped)
 }
 
 // Returns how many bricks each padded brick is waiting for.
