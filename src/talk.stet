@@ -7,6 +7,7 @@ import net
 import sha256
 import server/listener
 import server/rules
+import server/saved_state
 import server/slots
 import server/store
 import ./deliveries { DeliveryId }
@@ -14,7 +15,7 @@ import ./geometry { Brick }
 import ./protocol { Request, UploadHeader }
 import ./queries
 import ./rejection { Rejection }
-import ./state { database }
+import ./state { State, database }
 import ./suggest
 import ./upload
 
@@ -71,6 +72,17 @@ fn respond(edit connection: listener.Connection, request: Request) {
 }
 
 fn receive_brick(edit connection: listener.Connection, header: UploadHeader) {
+  // An upload is confirmed only after the store has saved the change that accepted it.
+  claim before listener.Connection.send(_, _) {
+    saved_state.Database.change returned _ and State.accept returned _
+  }
+
+  claim before State.accept(_, accepted, version) {
+    accepted.brick == header.brick
+      and accepted.checksum == header.checksum
+      and version == header.version
+  }
+
   samples = connection.read_exact(header.size)
   verified = upload.verify(database.state().layout, header.brick, samples, header.checksum)
   database.change(rules.no_caller(), (state, _) => state.accept(verified, header.version))
@@ -116,6 +128,17 @@ fn wait_for_work(edit connection: listener.Connection, deadline: MonotonicTime) 
 // A delivery is saved before its samples are read, so no replacement can miss it. If one has come
 // in between, this sends nothing and returns false, and the caller makes a new delivery.
 fn send_if_current(edit connection: listener.Connection, id: DeliveryId) -> Bool {
+  // Nothing is sent unless the delivery's samples were read, and the last thing sent is those.
+  claim before listener.Connection.send(_, _) {
+    any State.delivered_samples(_, asked) returned found { asked == id and found is not none }
+  }
+
+  claim if succeeds and result {
+    any State.delivered_samples(_, asked) returned found {
+      asked == id and last listener.Connection.send(_, sent) returned _ and found == sent
+    }
+  }
+
   layout = database.state().layout
   brick = database.state().delivery(id).brick
   region = layout.padded_region(brick)
