@@ -44,6 +44,31 @@ spec fn State.ready_bricks_are_remembered(self) -> Bool {
   }
 }
 
+// Each byte of a padded brick is the one that was uploaded for the same place in the volume.
+pub proof fn served_bytes_were_uploaded(
+  state: State,
+  padded: Brick,
+  served: [u8],
+  source: Brick,
+  uploaded: [u8],
+  at: Triple,
+  byte: Int,
+) {
+  spec layout = state.layout
+
+  require state.is_exact(padded, served), layout.padded_region(padded).has(at)
+  require layout.has(source), layout.region(source).has(at), 0 <= byte < layout.sample_bytes
+  require state.samples.matches(layout, source, layout.region(source), uploaded)
+
+  claim served.get(sample_offset(layout, layout.padded_region(padded), at) + byte) is some(value)
+    and uploaded.get(sample_offset(layout, layout.region(source), at) + byte) == value
+
+  padded_samples_have_sources(layout, padded, at)
+  prove layout.uses(padded, source)
+  matching_byte(state.samples, layout, source, layout.padded_region(padded), served, at, byte)
+  matching_byte(state.samples, layout, source, layout.region(source), uploaded, at, byte)
+}
+
 // ## Every change
 
 spec fn State.has_new_version(self, before: State, brick: Brick) -> Bool {

@@ -1,6 +1,6 @@
 // The volume's samples, which stay on disk, and the assembly of padded bricks from them.
 import server/store
-import ./geometry { Brick, Coordinate, Region }
+import ./geometry { Brick, Coordinate, Region, Triple }
 import ./layout { Layout, planes_are_apart }
 import ./rectangle { Rectangle }
 
@@ -55,6 +55,44 @@ spec fn Samples.plane_matches(
   layout.has(source)
     and @planes.row((source, z)) is some(plane)
     and rectangle.agree(bytes, area, plane.bytes, layout.plane(layout.region(source)))
+}
+
+// Where a sample's first byte is, as README.md has it: x changes fastest, then y, then z.
+pub spec fn sample_offset(layout: Layout, region: Region, at: Triple) -> Int {
+  row = (at.z - region.z.start) * (region.y.end - region.y.start) + (at.y - region.y.start)
+  (row * (region.x.end - region.x.start) + (at.x - region.x.start)) * layout.sample_bytes
+}
+
+// The stored byte for a sample of this brick, counting from the sample's first.
+pub spec fn Samples.byte(self, layout: Layout, brick: Brick, at: Triple, byte: Int) -> u8? {
+  if not layout.has(brick) { return none }
+  plane = try @planes.row((brick, at.z))
+  plane.bytes.get(
+    layout.plane(layout.region(brick)).position(at.x * layout.sample_bytes + byte, at.y)
+  )
+}
+
+// This says what `matches` means for one byte, without the code's rectangles and planes.
+pub proof fn matching_byte(
+  samples: Samples,
+  layout: Layout,
+  source: Brick,
+  region: Region,
+  bytes: [u8],
+  at: Triple,
+  byte: Int,
+) {
+  require samples.matches(layout, source, region, bytes)
+  require region.has(at), layout.region(source).has(at), 0 <= byte < layout.sample_bytes
+  claim bytes.get(sample_offset(layout, region, at) + byte) is some(value)
+    and samples.byte(layout, source, at, byte) == value
+
+  spec area = layout.plane(region)
+  spec column = at.x * layout.sample_bytes + byte
+  prove area.has(column, at.y) and layout.plane(layout.region(source)).has(column, at.y)
+  rectangle.position_fits(area, column, at.y)
+  prove sample_offset(layout, region, at) + byte
+    == (at.z - region.z.start) * area.size() + area.position(column, at.y)
 }
 
 pub spec fn Samples.same_at(self, before: Samples, brick: Brick) -> Bool {

@@ -4,10 +4,10 @@ part guarantees
 import server/saved_state
 import server/store
 import ./deliveries { Deliveries, Delivery, DeliveryId }
-import ./geometry { Brick }
-import ./layout { Layout, brick_is_numbered }
+import ./geometry { Brick, Triple }
+import ./layout { Layout, brick_is_numbered, padded_samples_have_sources }
 import ./rejection { Rejection }
-import ./samples { Samples }
+import ./samples { Samples, matching_byte, sample_offset }
 import ./suggest { Suggestion }
 import ./upload { Checksum, Upload }
 import ./work { WorkQueue }
