@@ -237,6 +237,27 @@ test "callers who wait for the same lease to end don't both get its brick" {
   })
 }
 
+test "a caller whose offer races a replacement gets a brick, and the new samples are analyzed" {
+  with_row(() => {
+    expect upload("0,0,0", "abcd") == "OK"
+    expect upload("1,0,0", "efgh") == "OK"
+    (offer, replaced) = simulate(
+      only: [],
+      () => tasks.all(
+        () => send("NEXT 0 600\n", "analyst"),
+        () => upload("0,0,0", "ABCD", 2, "microscope"),
+      ),
+    )
+    expect replaced == "OK"
+
+    id = offer.words().get(1) else panic("no delivery")
+    samples = offer.cut('\n').1 else panic("no samples")
+    outcome = "{samples} {send("DELIVERY {id}\n")}, then {next(0, 600)}"
+    expect outcome == "abcde OK 0,0,0 stale, then 2 0,0,0"
+      or outcome == "ABCDe OK 0,0,0 current, then NONE"
+  })
+}
+
 test "a brick is offered again when finishing it races a replacement, whichever comes first" {
   with_row(() => {
     upload_row()
