@@ -125,7 +125,6 @@ pub fn Deliveries.mark_stale(edit self, block: Block) {
 
   bricks = block.bricks()
   for done, brick in bricks {
-    invariant @keeps_stale_list(old self)
     invariant if (old self).is_valid() { @is_valid() }
     invariant every id: Int {
       match (old @by_id).row(id) {

@@ -63,8 +63,6 @@ pub proof fn served_bytes_were_uploaded(
   claim served.get(sample_offset(layout, layout.padded_region(padded), at) + byte) is some(value)
     and uploaded.get(sample_offset(layout, layout.region(source), at) + byte) == value
 
-  padded_samples_have_sources(layout, padded, at)
-  prove layout.uses(padded, source)
   matching_byte(state.samples, layout, source, layout.padded_region(padded), served, at, byte)
   matching_byte(state.samples, layout, source, layout.region(source), uploaded, at, byte)
 }
@@ -137,7 +135,6 @@ pub proof fn current_deliveries_still_hold(before: State, after: State, id: Int,
 
   if before.deliveries.by_id.row(id) is some(was) {
     prove before.layout.uses(was.brick, was.brick)
-    prove before.arrivals.row(was.brick) is not none
     prove after.layout == before.layout
     if not after.replaces_source_of(before, was.brick) {
       prove every source: Brick {

@@ -91,8 +91,6 @@ pub proof fn matching_byte(
   spec column = at.x * layout.sample_bytes + byte
   prove area.has(column, at.y) and layout.plane(layout.region(source)).has(column, at.y)
   rectangle.position_fits(area, column, at.y)
-  prove sample_offset(layout, region, at) + byte
-    == (at.z - region.z.start) * area.size() + area.position(column, at.y)
 }
 
 pub spec fn Samples.same_at(self, before: Samples, brick: Brick) -> Bool {

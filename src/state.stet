@@ -5,7 +5,7 @@ import server/saved_state
 import server/store
 import ./deliveries { Deliveries, Delivery, DeliveryId }
 import ./geometry { Brick, Triple }
-import ./layout { Layout, brick_is_numbered, padded_samples_have_sources }
+import ./layout { Layout, brick_is_numbered }
 import ./rejection { Rejection }
 import ./samples { Samples, matching_byte, sample_offset }
 import ./suggest { Suggestion }
@@ -251,8 +251,6 @@ fn State.arrival_flags(self) -> List<Bool> {
       if @layout.has(brick) and @layout.has(arrived) and brick != arrived {
         @layout.index_of(brick) != @layout.index_of(arrived)
       }
-    } by {
-      brick_is_numbered(@layout, brick)
     }
 
     has_arrived[@layout.index_of(arrived)] = true

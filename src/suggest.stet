@@ -127,19 +127,16 @@ fn keep_best(edit kept: Heap<Suggestion>, count: Count, candidate: Suggestion) {
   }
 
   spec all = kept.items() + [candidate]
-  prove is_strict_weak_order(all, comes_after)
   kept.push(candidate, comes_after)
   spec pushed = kept.items()
   proof permutation_distinct(pushed, all, it => it.brick)
   if kept.size <= count { return }
 
-  prove is_strict_weak_order(pushed, comes_after)
   kept.pop(comes_after)
   spec dropped = pushed[0]
   proof permutation_distinct(kept.items() + [dropped], pushed, it => it.brick)
   prove every it in kept.items() { it.unlocks >= dropped.unlocks and it != dropped }
   prove every it in all { it == dropped or kept.items().has(it) }
-  prove dropped == candidate or (old kept).items().has(dropped)
 }
 
 // Returns how many bricks each padded brick is waiting for.
@@ -156,8 +153,6 @@ fn count_missing(layout: Layout, has_arrived: [Bool]) -> List<u8> {
       0 <= layout.index_of(padded) < counts.size
         and layout.brick_at(layout.index_of(padded)) == padded
     }
-  } by {
-    brick_is_numbered(layout, padded)
   }
 
   counts
@@ -200,7 +195,6 @@ fn rate(layout: Layout, missing_counts: [u8], brick: Brick) -> Suggestion {
   counts = users.map(padded => missing_counts[layout.index_of(padded)])
   fewest_missing = counts.min() else panic("a brick is in its own neighborhood")
   unlocks = counts.count(missing => missing == 1)
-  prove unlocks == users.count(padded => missing_counts.get(layout.index_of(padded)) == 1)
   prove every has_arrived: List<Bool> {
     if counts_are_right(layout, has_arrived, missing_counts)
         and is_missing(layout, has_arrived, brick) {
