@@ -15,8 +15,8 @@ import ./state { database }
 import ./talk
 import ./work
 
-// No request but DONE takes a brick out of the queue.
-claim never uses work.WorkQueue.finish except [state.State.finish]
+// No request but DONE finishes a brick.
+claim never uses work.WorkQueue.finish except [talk.receive_done]
 
 data Options is cli.Cli {
   listen: net.Address,        // where clients connect

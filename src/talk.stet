@@ -62,10 +62,7 @@ fn respond(edit connection: listener.Connection, request: Request) {
     :upload(header) => receive_brick(edit connection, header)
     :fetch(brick) => fetch(edit connection, brick)
     :next(wait, lease) => send_next(edit connection, wait, lease)
-    :done(id) => {
-      database.change(rules.no_caller(), (state, _) => state.finish(id))
-      connection.send("OK\n")
-    }
+    :done(id) => receive_done(edit connection, id)
     :suggest(count) => send_suggestions(edit connection, count)
     :query(query) => connection.send(queries.answer(database.state(), query))
   }
@@ -106,6 +103,16 @@ fn send_next(edit connection: listener.Connection, wait: Duration, lease: Durati
   }
 
   connection.send("NONE\n")
+}
+
+fn receive_done(edit connection: listener.Connection, id: DeliveryId) {
+  claim before State.finish(_, finished) { finished == id }
+  claim before listener.Connection.send(_, _) {
+    saved_state.Database.change returned _ and State.finish returned _
+  }
+
+  database.change(rules.no_caller(), (state, _) => state.finish(id))
+  connection.send("OK\n")
 }
 
 // Returns true once a brick is on offer. Returns false at the deadline, at a shutdown, or if the
