@@ -65,22 +65,52 @@ bricks a second, in 180 MB of memory. `SUGGEST` took 2 s on the largest grid. No
 has been tried, and the samples are in the store's disk tables, which are still experimental.
 
 ## What's proved, and what isn't
-These are proved of the functions that read and change the saved state, given that the store works:
+The proofs take the store's word for what it does, and cover calls that return. They don't rule out
+a panic, but a change that panics saves nothing.
+
+**Proved of every change to the saved data,** whichever request makes it:
+- The layout is fixed once a brick has arrived, a brick is only ever replaced by its next version,
+  and a delivery only ever changes by going stale. These three are also checked as the server runs.
+- A brick's samples change only along with its version.
+- A delivery goes stale exactly when a brick that it used is replaced. So while it's current, the
+  samples that were sent for it are still the stored ones.
+- The stale list keeps its entries, at the same positions.
+- A ready brick that gets new samples is put on offer at once. Nothing else adds a brick to the
+  queue of unfinished ones, and one only leaves it if it has a current delivery. Only `DONE`
+  finishes a brick.
+
+**Proved of every saved state,** starting from an empty data folder:
+- Each brick that has arrived has all of its samples stored, and every brick that a delivery or a
+  queued brick uses has arrived. So reading a delivery never looks for samples that aren't there.
+- Each ready brick is in the queue or has a current delivery, and never has two current ones.
+- The stale list has each stale delivery once, and nothing else.
+
+Nothing checks those at startup, so they're assumed of a folder that an earlier build wrote.
+
+**Proved of the functions that answer the requests:**
 - An upload passes its check exactly when it's a brick of this volume, of the right size, that
   matches its checksum. It's stored exactly when it's that brick's next version. A repeat or a
   refusal changes nothing.
 - A brick can be delivered exactly when every brick that it has a sample of has arrived, diagonals
-  included.
-- An upload stores its samples and changes no other brick's. A padded brick covers the brick and its
-  border, and each of its bytes is the one that's stored for that place in the volume. These claims
-  share the code's idea of the order of bytes, which is only tested, against a whole volume.
-- A replacement marks every delivery that used the brick's samples, and no other. No samples are
-  read for a stale delivery.
+  included. Delivering it adds at most that one delivery, and changes nothing else.
+- A padded brick covers the brick and its border, and each of its bytes is the one that was uploaded
+  for that place in the volume, in the order given above. The bytes that are read for a delivery are
+  the ones that are sent, and none are read for a stale one.
+- `NEXT` delivers a ready brick that's unfinished and not under a lease, and leases just that brick.
+  It finds one whenever there is one, if the clock isn't before 1970.
+- `DONE` works exactly for a current delivery, and only takes its brick out of the queue.
+- A page of the stale list starts just after the position that's asked for, skips nothing, and is
+  only short at the end of the list.
+- Suggested bricks are missing, none comes twice, and each has the right `unlocks`, most first. A
+  missing brick is only left out of a full list, in which each one unlocks at least as much.
+- `UPLOAD` and `DONE` are confirmed only after the store says that their change is saved.
 
-These are checked on every change, which isn't saved if one fails: the layout is fixed once a brick
-has arrived, a brick is only ever replaced by its next version, and a delivery only ever changes by
-going stale.
+**Only tested,** mostly against a plain model and under simulated faults:
+- Parsing, the text of replies, and the other lookups. Also the rest of the code that passes
+  requests to those functions, such as how `NEXT` waits, and the retry when a delivery goes stale
+  before it's sent.
+- The order of tied suggestions, of the bricks that `NEXT` offers, and of the stale list.
+- Clients that act at the same time.
+- That what the store has saved survives a crash or a power failure.
 
-The rest is only tested, mostly against a plain model and under simulated faults. That's the
-suggestions, `NEXT`, `DONE`, the `STALE` list, parsing and replies, clients that act at the same time,
-and that what's confirmed survives a crash or a power failure.
+No test reaches `ERR busy`.
