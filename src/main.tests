@@ -295,6 +295,15 @@ test "a caller who left while waiting isn't leased a brick" {
   })
 }
 
+test "a caller who left with a second NEXT on the way isn't leased a brick" {
+  with_row(() => {
+    expect send("NEXT 600 600\nNEXT 600 600\n", "gone") == ""
+    close("gone")
+    upload_row()
+    expect next(0, 600) == "1 0,0,0"
+  })
+}
+
 test "a shutdown answers a waiting caller" {
   with_row(() => {
     (offer, _) = tasks.all(
