@@ -304,6 +304,30 @@ test "a caller who left with a second NEXT on the way isn't leased a brick" {
   })
 }
 
+type SentAhead = long_wait | short_wait | no_wait | fetch | suggest | status | upload
+type Backlog = List<SentAhead> where 1 <= it.size <= 8
+
+table line_of(request: SentAhead) -> Text {
+  :long_wait  => "NEXT 600 600\n"
+  :short_wait => "NEXT 3 600\n"
+  :no_wait    => "NEXT 0 600\n"
+  :fetch      => "FETCH 0,0,0\n"
+  :suggest    => "SUGGEST 1\n"
+  :status     => "STATUS\n"
+  :upload     => "UPLOAD 2,0,0 1 2 {checksum("ij")}\nij"
+}
+
+test "whatever a caller sent before it left, bricks that are ready later go to others" (
+  backlog: Backlog,
+) {
+  with_row(() => {
+    _ = write_bytes("gone", backlog.map(line_of).join(""), 1s)
+    close("gone")
+    upload_row()
+    for x in 0..3 { expect next(0, 600) == "{x + 1} {x},0,0" }
+  })
+}
+
 test "a shutdown answers a waiting caller" {
   with_row(() => {
     (offer, _) = tasks.all(
