@@ -37,14 +37,18 @@ pub const options: listener.Options = listener.Options {
   memory_per_connection: 256 << 10,
 }
 
+// The listener reports a close to only one wait, so this remembers it for the requests behind.
+type Caller { may_have_left: Bool = false }
+
 pub fn handle_connection(edit connection: listener.Connection) {
+  var caller = Caller {}
   loop {
     connection.mark_idle()  // A shutdown doesn't wait for a connection that is between requests.
     line = connection.read_line(max_line_size)
 
     // After a bad line there's no telling where the next request begins.
     request = protocol.parse(line) else return connection.send("ERR syntax\n")
-    respond(edit connection, request) catch e {
+    respond(edit connection, edit caller, request) catch e {
       match e {
         Rejection(reason) => connection.send("ERR {reason.name}\n")
         error.Error(failure) => {
@@ -57,11 +61,11 @@ pub fn handle_connection(edit connection: listener.Connection) {
   }
 }
 
-fn respond(edit connection: listener.Connection, request: Request) {
+fn respond(edit connection: listener.Connection, edit caller: Caller, request: Request) {
   match request {
     :upload(header) => receive_brick(edit connection, header)
     :fetch(brick) => fetch(edit connection, brick)
-    :next(wait, lease) => send_next(edit connection, wait, lease)
+    :next(wait, lease) => send_next(edit connection, edit caller, wait, lease)
     :done(id) => receive_done(edit connection, id)
     :suggest(count) => send_suggestions(edit connection, count)
     :query(query) => connection.send(queries.answer(database.state(), query))
@@ -93,9 +97,14 @@ fn fetch(edit connection: listener.Connection, brick: Brick) {
   }
 }
 
-fn send_next(edit connection: listener.Connection, wait: Duration, lease: Duration) {
+fn send_next(
+  edit connection: listener.Connection,
+  edit caller: Caller,
+  wait: Duration,
+  lease: Duration,
+) {
   deadline = Clock.monotonic() + wait
-  while wait_for_work(edit connection, deadline) {
+  while wait_for_work(edit connection, edit caller, deadline) {
     // Another caller may have taken the brick first.
     id = database.change(rules.no_caller(), (state, tx) => state.deliver_next(tx.now, lease))
       else continue
@@ -117,18 +126,25 @@ fn receive_done(edit connection: listener.Connection, id: DeliveryId) {
 
 // Returns true once a brick is on offer. Returns false at the deadline, at a shutdown, or if the
 // caller may have left.
-fn wait_for_work(edit connection: listener.Connection, deadline: MonotonicTime) -> Bool {
+fn wait_for_work(
+  edit connection: listener.Connection,
+  edit caller: Caller,
+  deadline: MonotonicTime,
+) -> Bool {
   loop {
     now = Clock.now()
     if database.state().work.next(now) is not none { return true }
 
     time_left = deadline - Clock.monotonic()
-    if time_left <= 0s or listener.is_draining() { return false }
+    if time_left <= 0s or caller.may_have_left or listener.is_draining() { return false }
 
     news = database.watch(state => state.work.next(now) is not none)
     connection.flush()
     outcome = connection.wait_for(news.key, min(time_left, recheck_interval), () => news.is_due())
-    if outcome is :peer_closed { return false }
+    if outcome is :peer_closed {
+      caller.may_have_left = true
+      return false
+    }
   }
 }
 
