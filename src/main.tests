@@ -426,6 +426,26 @@ test "on a full disk nothing is served unrecorded, and uploads work again once t
   })
 }
 
+test "a server that's restarted on a full disk serves the deliveries that it has recorded" {
+  with_row(() => {
+    upload_row()
+    expect send("FETCH 0,0,0\n", "before").starts_with("OK 1 ")
+
+    set_disk_fault(:full)
+    expect upload("0,0,0", "ABCD", 2, "before") == "ERR down"
+    send_sigterm()
+    since = checkpoint()
+    start(row_flags())
+    expect since.exit_codes() == []
+    expect send("FETCH 0,0,0\n") == "OK 1 0,0,0 0,0,0 5,1,1 5 {checksum("abcde")}\nabcde"
+    expect send("FETCH 1,0,0\n") == "ERR down"
+
+    set_disk_fault(:ok)
+    wait(2m)
+    expect upload("0,0,0", "ABCD", version: 2) == "OK"
+  })
+}
+
 // ## Connections, starting and stopping
 
 test "a line that isn't a request closes the connection, and nothing after it is run" {
