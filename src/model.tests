@@ -1,7 +1,7 @@
 // Runs generated sessions against the real server, and against a plain model of the spec that keeps
 // the whole volume and works everything out from single samples.
 import random
-import server/scenarios { move_clock, power_loss, start, write_bytes }
+import server/scenarios { move_clock, power_loss, set_disk_fault, start, write_bytes }
 import ./client { checksum, flags, send, upload }
 import ./main
 import ./specimen { Point, Specimen }
@@ -150,6 +150,28 @@ fn Model.check_status(self) {
       + "deliveries={@served.size} stale={stale}"
 }
 
+fn restart(settings: [Text]) {
+  power_loss()
+  scenarios.close("client")
+  start(settings)
+}
+
+// A full disk refuses a brick, and all that needs nothing saved goes on working.
+fn Model.fill_disk(edit self, brick: Point, restarts: Bool, settings: [Text]) {
+  set_disk_fault(:full)
+  version = (@versions.get(brick) else 0) + 1
+  expect upload(show(brick), @whole.brick_bytes(brick), version) == "ERR down"
+  if restarts { restart(settings) }
+
+  @check_status()
+  @check_staleness()
+  @check_suggestions(3)
+  for served in @served.filter(it => not it.is_stale) { @fetch(served.brick) }
+
+  set_disk_fault(:ok)
+  restart(settings)
+}
+
 type Shape = cube | sheet | rod | no_border
 
 fn specimen_of(shape: Shape) -> Specimen {
@@ -174,6 +196,7 @@ type Action =
   | clock_forward(Hours)
   | clock_back
   | power_loss
+  | full_disk(u8, restarts: Bool)
 
 type Actions = List<Action> where it.size <= 24
 
@@ -200,10 +223,9 @@ fn play(shape: Shape, seed: u8, head_start: u8, actions: [Action]) {
         :clock_back => model.move_clock(-1)
         :power_loss => {
           model.check_status()
-          power_loss()
-          scenarios.close("client")
-          start(settings)
+          restart(settings)
         }
+        :full_disk(n, restarts) => model.fill_disk(bricks[n % bricks.size], restarts, settings)
       }
     }
 
