@@ -29,7 +29,8 @@
 - Everyone who gets a padded brick between two replacements gets the same delivery id.
 - The deliveries that one replacement marks join the `STALE` list in order of z, y and x.
 - A delivery is recorded before it's sent, so one that was lost on the way can still go stale. On a
-  full disk, only bricks that already have a current delivery can be fetched.
+  full disk, the server still starts and answers lookups, but only bricks that already have a
+  current delivery can be fetched.
 - Each suggestion is rated as if it alone were sent next, and isn't reserved for whoever asked. Ties
   go to the brick whose neighborhood has the padded brick that's closest to ready, and then to the
   lowest z, y and x.

@@ -94,6 +94,16 @@ pub spec fn Deliveries.adds_at_most(self, before: Deliveries, id: Int) -> Bool {
       and identical(@stale_log, before.stale_log))
 }
 
+pub fn Deliveries.current(self, brick: Brick) -> DeliveryId? {
+  claim match result {
+    some(id) => @by_id.row(id) == Delivery { brick, is_stale: false }
+    none => not @has_current(brick)
+  }
+
+  (id, _) = try @by_id.find(it => it.current, brick)
+  id
+}
+
 // Returns the brick's current delivery, and makes one if it has none.
 pub fn Deliveries.record(edit self, brick: Brick) -> DeliveryId {
   claim @by_id.row(result) == Delivery { brick, is_stale: false }
@@ -104,7 +114,7 @@ pub fn Deliveries.record(edit self, brick: Brick) -> DeliveryId {
   claim @adds_at_most(old self, result)
   claim if (old self).is_valid() { @is_valid() }
 
-  if @by_id.find(it => it.current, brick) is some((current, _)) { return current }
+  if @current(brick) is some(current) { return current }
   id = @by_id.size() + 1
   @by_id.insert(id, Delivery { brick })
   id
@@ -136,7 +146,7 @@ pub fn Deliveries.mark_stale(edit self, block: Block) {
       }
     }
 
-    (id, _) = @by_id.find(it => it.current, brick) else continue
+    id = @current(brick) else continue
     @by_id.put(id, Delivery { brick, is_stale: true })
     @stale_log.insert(@stale_log.size() + 1, id)
   }

@@ -28,6 +28,9 @@ data Options is cli.Cli {
 }
 
 fn save_layout(layout: Layout) {
+  // After a start on a full disk, the store may refuse even a change that would change nothing.
+  if database.state().layout == layout { return }
+
   if not database.change(rules.no_caller(), (state, _) => state.set_layout(layout)) {
     fail config.exit_error(
       2,

@@ -92,7 +92,9 @@ fn receive_brick(edit connection: listener.Connection, header: UploadHeader) {
 
 fn fetch(edit connection: listener.Connection, brick: Brick) {
   loop {
-    id = database.change(rules.no_caller(), (state, _) => state.deliver(brick))
+    // A delivery that's already saved needs no change, which a full disk could refuse.
+    id = database.state().deliveries.current(brick)
+      else database.change(rules.no_caller(), (state, _) => state.deliver(brick))
     if send_if_current(edit connection, id) { return }
   }
 }
