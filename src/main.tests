@@ -446,6 +446,44 @@ test "a server that's restarted on a full disk serves the deliveries that it has
   })
 }
 
+// This is main, except that its store can't read any samples while UNREADABLE is 1.
+fn main_with_faulty_reads() -> u8 {
+  {
+    options = cli.read<Options>("intake")
+    var opened = saved_state_disk.open_in(database, options.data.path())
+    if Env.get("UNREADABLE") == "1" { opened.fail_reads("\0") }  // Every key has a zero byte.
+    with saved_state.Store = edit opened {
+      save_layout(Layout(options.volume, options.brick, options.border, options.sample_bytes))
+      database.upkeep().run(() => run_listener(options.listen))
+    }
+  } catch _ {
+    return 1
+  }
+
+  0
+}
+
+fn restart_row(is_readable: Bool) {
+  send_sigterm()
+  start(row_flags() + ["UNREADABLE={if is_readable { 0 } else { 1 }}"])
+}
+
+fn with_unreadable_row(scenario: fn()) {
+  scenarios.run(main_with_faulty_reads, settings: row_flags(), () => {
+    upload_row()
+    restart_row(is_readable: false)
+    scenario()
+  })
+}
+
+test "a caller is told if the samples stay unreadable" {
+  with_unreadable_row(() => {
+    expect send("FETCH 0,0,0\n", "before") == "ERR down"
+    restart_row(is_readable: true)
+    expect send("FETCH 0,0,0\n") == "OK 1 0,0,0 0,0,0 5,1,1 5 {checksum("abcde")}\nabcde"
+  })
+}
+
 // ## Connections, starting and stopping
 
 test "a line that isn't a request closes the connection, and nothing after it is run" {

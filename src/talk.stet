@@ -1,5 +1,6 @@
 // Handles one connection. A change gets its reply only once it's safely on disk, and a read sees
 // only what's on disk.
+import backoff
 import codec
 import cores
 import error
@@ -170,12 +171,25 @@ fn send_if_current(edit connection: listener.Connection, id: DeliveryId) -> Bool
 
   // The samples are copied once, on their way out of the task that reads them.
   connection.reserve_memory(2 * layout.byte_count(region))
-  samples =
-    store.read_state(database.state(), state => state.delivered_samples(id)) else return false
+  samples = read_samples(id) else return false
   checksum = codec.hex(sha256.sha256(samples))
   connection.send("OK {id} {brick} {region} {samples.size} {checksum}\n")
   connection.send(samples)
   true
+}
+
+// The store ends a long read when it needs to compact its files, so each try gets the state afresh.
+fn read_samples(id: DeliveryId) -> List<u8>? {
+  var retries = backoff.Backoff.new()
+  loop {
+    return store.read_state(
+      database.state(),
+      state => state.delivered_samples(id),
+    ) catch error.Error(failure) {
+      if backoff.is_retryable(failure) and retries.wait() { continue }
+      fail failure
+    }
+  }
 }
 
 // Rankings run one at a time, and pause to let other requests through, so a crowd that asks for
