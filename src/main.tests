@@ -484,6 +484,16 @@ test "a caller is told if the samples stay unreadable" {
   })
 }
 
+test "a brick that couldn't be read doesn't stay leased to the caller who was refused" {
+  with_unreadable_row(() => {
+    for _ in 0..3 { expect next(0, 604800, "refused") == "ERR down" }
+
+    restart_row(is_readable: true)
+    wait(10s)
+    for x in 0..3 { expect next(0, 600) == "{x + 1} {x},0,0" }
+  })
+}
+
 // ## Connections, starting and stopping
 
 test "a line that isn't a request closes the connection, and nothing after it is run" {
