@@ -328,6 +328,46 @@ test "whatever a caller sent before it left, bricks that are ready later go to o
   })
 }
 
+// The volume is one brick, which is too large to be sent to a caller who isn't reading.
+fn slab_flags() -> List<Text> { flags("256,256,4", "256,256,4", "0,0,0") }
+
+fn with_stuck_caller(lease_seconds: Int, scenario: fn()) {
+  scenarios.run(main, settings: slab_flags(), () => {
+    expect next(600, lease_seconds, "stuck") == ""
+    expect upload("0,0,0", "a".repeat(256 * 256 * 4), connection: "microscope") == "OK"
+    expect next(0, 600, "other") == "NONE"
+    scenario()
+  })
+}
+
+type Mishap = hangs_up | stops_reading | shutdown
+
+test "however the sending of a brick fails, it's soon offered again" {
+  with_stuck_caller(604800, () => {
+    match each(Mishap.all) {
+      :hangs_up => close("stuck")
+      :stops_reading => wait(2m)
+      :shutdown => {
+        send_sigterm()
+        start(slab_flags())
+      }
+    }
+
+    wait(11s)
+    expect next(0, 600) == "1 0,0,0"
+  })
+}
+
+test "a failed sending neither ends a later caller's lease nor brings back a finished brick" {
+  with_stuck_caller(5, () => {
+    expect next(9, 600) == "1 0,0,0"
+    if each(false, true) { expect send("DONE 1\n") == "OK" }
+    close("stuck")
+    wait(30s)
+    expect next(0, 600) == "NONE"
+  })
+}
+
 test "a shutdown answers a waiting caller" {
   with_row(() => {
     (offer, _) = tasks.all(
