@@ -36,6 +36,8 @@
   lowest z, y and x.
 - `NEXT` offers bricks in order of z, y and x, and those whose lease has ended come last, in the
   order that they ended. Leases follow the machine's clock, and outlast a restart.
+- If the server finds that it can't send a brick that `NEXT` has leased, the brick is offered again
+  within 10 seconds. One that's lost unnoticed, as in a crash, waits for its lease to end.
 - `NEXT` stops waiting, with `NONE`, at a shutdown or when the caller closes its sending side.
 - `FETCH` takes no lease and ignores others' leases. `DONE` works for any current delivery, even
   after its lease has ended, and gets `ERR stale` for a stale one.

@@ -1,4 +1,5 @@
-// Why a request was refused. The client is sent the case's name, and nothing has changed.
+// Why a request was refused. The client is sent the case's name. Nothing has changed, except that a
+// FETCH or a NEXT that gets `busy` may have recorded its delivery.
 
 pub type Rejection =
   | outside   // The volume has no such brick.

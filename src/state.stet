@@ -341,6 +341,27 @@ pub fn State.deliver_next(edit self, now: Moment, lease: Duration) -> DeliveryId
   @deliver(brick)
 }
 
+// Brings forward the end of a lease that `deliver_next` gave, unless its brick has since been
+// finished, reimaged or leased again.
+pub fn State.cut_lease_short(edit self, id: DeliveryId, ends: Moment, sooner: Moment) {
+  claim identical(self, State { ..old self, work: @work })
+  claim every brick: Brick {
+    if @deliveries.by_id.row(id) == Delivery { brick, is_stale: false }
+        and (old @work).lease_ends(brick) == ends {
+      @work.lease_ends(brick) == min(ends, sooner)
+    } else {
+      @work.same_at(old @work, brick)
+    }
+  }
+
+  claim if (old self).is_valid() { @is_valid() }
+
+  Delivery { brick, is_stale } = @delivery(id)
+  if not is_stale and @work.lease_ends(brick) == ends and sooner < ends {
+    @work.lease(brick, sooner)
+  }
+}
+
 // Records that a delivery has been analyzed. Work on old samples doesn't count.
 pub fn State.finish(edit self, id: DeliveryId) {
   claim succeeds == @deliveries.is_current(id)

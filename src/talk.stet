@@ -25,6 +25,9 @@ const max_line_size = 256
 // Neither the end of a lease nor a shutdown wakes a waiting caller, so it looks this often.
 const recheck_interval = 1s
 
+// Without a pause, a brick that can never be read would fail every waiting caller in turn.
+const unsent_offer_pause = 10s
+
 const ranking_queue_timeout = 60s
 
 // Bodies aren't counted in memory_per_connection, since the listener makes large ones wait until
@@ -109,12 +112,30 @@ fn send_next(
   deadline = Clock.monotonic() + wait
   while wait_for_work(edit connection, edit caller, deadline) {
     // Another caller may have taken the brick first.
-    id = database.change(rules.no_caller(), (state, tx) => state.deliver_next(tx.now, lease))
-      else continue
-    if send_if_current(edit connection, id) { return }
+    (id, ends) = database.change(rules.no_caller(), (state, tx) => {
+      state.deliver_next(tx.now, lease).map(id => (id, tx.now + lease))
+    }) else continue
+
+    unsent = UnsentOffer { id, ends }
+    if send_if_current(edit connection, id) {
+      connection.flush()
+      return unsent.cancel_cleanup()
+    }
   }
 
   connection.send("NONE\n")
+}
+
+// A brick that's leased until `ends`, but hasn't been sent. Whatever stops the sending drops this.
+unique type UnsentOffer { id: DeliveryId, ends: Moment } cleanup offer_again(id, ends)
+
+fn offer_again(id: DeliveryId, ends: Moment) {
+  database.change(
+    rules.no_caller(),
+    (state, tx) => state.cut_lease_short(id, ends, tx.now + unsent_offer_pause),
+  ) catch failure {
+    Log.line("delivery {id} wasn't sent, but stays leased until {ends}: {failure}")
+  }
 }
 
 fn receive_done(edit connection: listener.Connection, id: DeliveryId) {

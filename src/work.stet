@@ -21,7 +21,7 @@ pub fn WorkQueue.new() -> WorkQueue { WorkQueue {} }
 
 pub spec fn WorkQueue.has(self, brick: Brick) -> Bool { @bricks.row(brick) is not none }
 
-pub spec fn WorkQueue.lease_ends(self, brick: Brick) -> Moment? { @bricks.row(brick)?.lease_ends }
+pub fn WorkQueue.lease_ends(self, brick: Brick) -> Moment? { @bricks.get(brick)?.lease_ends }
 
 pub spec fn WorkQueue.is_released(self, brick: Brick) -> Bool {
   @has(brick) and @lease_ends(brick) is none
