@@ -113,4 +113,4 @@ Nothing checks those at startup, so they're assumed of a folder that an earlier 
 - Clients that act at the same time.
 - That what the store has saved survives a crash or a power failure.
 
-No test reaches `ERR busy`.
+`ERR busy` is tested for too many connections, but not for a wait for memory or for `SUGGEST`.

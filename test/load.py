@@ -8,6 +8,7 @@ import hashlib
 import itertools
 import os
 import random
+import resource
 import socket
 import subprocess
 import time
@@ -79,11 +80,11 @@ class Client:
 
 
 @contextlib.contextmanager
-def server(data, size, brick, border):
+def server(data, size, brick, border, before_start=None):
     process = subprocess.Popen(
         [os.environ["PROGRAM"], "--listen", f"127.0.0.1:{PORT}", "--data", data, "--volume",
          show(size), "--brick", show(brick), "--border", show(border), "--sample-bytes", "2"],
-        stdout=subprocess.PIPE)
+        stdout=subprocess.PIPE, preexec_fn=before_start)
     try:
         assert process.stdout.readline().startswith(b"listening"), "the server didn't start"
         yield process
@@ -154,7 +155,23 @@ def largest_grid():
         assert len(suggestions) == 10000 and suggestions[0] == ["254,126,126", "1"]
 
 
-for check in crowd_then_kill_then_reimage, largest_bricks, largest_grid:
+def too_many_connections():
+    def limit_files():
+        resource.setrlimit(resource.RLIMIT_NOFILE, (128, 128))
+
+    volume = Volume((8, 1, 1), (4, 1, 1), (1, 0, 0))
+    with server("busy", volume.size, volume.brick, volume.border, limit_files):
+        admitted = [Client()]
+        while (reply := admitted[-1].ask("BRICK 0,0,0")) == ["NONE"]:
+            admitted.append(Client())
+        assert reply == ["ERR", "busy"], reply
+
+        for brick in volume.bricks:
+            admitted[0].upload(brick, volume.cut(brick))
+        assert admitted[1].receive("NEXT 0 600", volume) == ("1", (0, 0, 0))
+
+
+for check in crowd_then_kill_then_reimage, largest_bricks, largest_grid, too_many_connections:
     start = time.monotonic()
     check()
     print(f"{check.__name__}: {time.monotonic() - start:.1f} s")
