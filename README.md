@@ -76,8 +76,10 @@ a panic, but a change that panics saves nothing.
   samples that were sent for it are still the stored ones.
 - The stale list keeps its entries, at the same positions.
 - A ready brick that gets new samples is put on offer at once. Nothing else adds a brick to the
-  queue of unfinished ones, and one only leaves it if it has a current delivery. Only `DONE`
-  finishes a brick.
+  queue of unfinished ones, and one only leaves it if it has a current delivery.
+
+The compiler also checks that only `DONE` calls the function that finishes a brick, and that only a
+checked upload reaches the one that writes samples. That wouldn't stop a second such function.
 
 **Proved of every saved state,** starting from an empty data folder:
 - Each brick that has arrived has all of its samples stored, and every brick that a delivery or a
@@ -97,7 +99,8 @@ Nothing checks those at startup, so they're assumed of a folder that an earlier 
   for that place in the volume, in the order given above. The bytes that are read for a delivery are
   the ones that are sent, and none are read for a stale one.
 - `NEXT` delivers a ready brick that's unfinished and not under a lease, and leases just that brick.
-  It finds one whenever there is one, if the clock isn't before 1970.
+  It finds one whenever there is one, if the clock isn't before 1970. Taking back an offer that
+  wasn't sent brings forward the end of that lease, and changes nothing else.
 - `DONE` works exactly for a current delivery, and only takes its brick out of the queue.
 - A page of the stale list starts just after the position that's asked for, skips nothing, and is
   only short at the end of the list.
@@ -107,10 +110,10 @@ Nothing checks those at startup, so they're assumed of a folder that an earlier 
 
 **Only tested,** mostly against a plain model and under simulated faults:
 - Parsing, the text of replies, and the other lookups. Also the rest of the code that passes
-  requests to those functions, such as how `NEXT` waits, and the retry when a delivery goes stale
-  before it's sent.
+  requests to those functions, such as how `NEXT` waits, when it takes an offer back, and the
+  retries when a read fails or a delivery goes stale before it's sent.
 - The order of tied suggestions, of the bricks that `NEXT` offers, and of the stale list.
 - Clients that act at the same time.
-- That what the store has saved survives a crash or a power failure.
+- That what the store has saved survives a crash or a power failure, and what works on a full disk.
 
 `ERR busy` is tested for too many connections, but not for a wait for memory or for `SUGGEST`.

@@ -11,12 +11,16 @@ import server/saved_state
 import server/saved_state_disk
 import ./geometry { Triple }
 import ./layout { Layout, SampleBytes }
+import ./samples
 import ./state { database }
 import ./talk
 import ./work
 
-// No request but DONE finishes a brick.
+// No request but DONE calls the function that finishes a brick.
 claim never uses work.WorkQueue.finish except [talk.receive_done]
+
+// Samples are only written by the change that takes a checked upload.
+claim never uses samples.Samples.write except [state.State.accept]
 
 data Options is cli.Cli {
   listen: net.Address,        // where clients connect
