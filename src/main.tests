@@ -405,6 +405,7 @@ test "whatever fails, a replacement happens whole or not at all, and a confirmed
     expect next(0, 600, "analyst") == "1 0,0,0"
     expect send("DONE 1\n", "analyst") == "OK"
     reply = simulate(() => upload("0,0,0", "ABCD", 2, "microscope"))
+    wait(1m)  // An upload whose connection was lost may still be on its way to the disk.
 
     if send("BRICK 0,0,0\n") == "OK 2 {checksum("ABCD")}" {
       expect send("STALE 0\n") == "OK 1\n1 1 0,0,0"
