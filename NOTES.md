@@ -9,6 +9,15 @@
   each of its bricks, and until a brick is replaced its old samples are served.
 - **Can a border be wider than a brick?** No. A neighbor is one of the 26 adjacent bricks.
 - **Who may upload?** The spec names no accounts, so anyone who can reach the port may do anything.
+- **Should a list of suggestions be a plan?** It isn't: each brick is rated alone. On an empty
+  volume the first eight lie at two corners and unlock nothing, where eight at one would unlock a
+  brick. Rating each as if those before it had arrived would suit an uploader who sends a batch.
+- **Who should give way when memory is short?** Deliveries that aren't being read can crowd out
+  uploads, whose connections are then reset. A cap on the deliveries under way would protect the
+  uploads, but a few stalled analysts could then hold up all the others for a minute at a time.
+- **Should an upload repair a brick that's damaged on disk?** It can't: a repeat gets `OK` and
+  changes nothing, and the next version has its connection reset, since the store reads a row to
+  replace it. Repair would need the samples kept in files of their own.
 
 ## Rules that must always hold
 1. I'm never served a padded brick before every brick that it touches has arrived, diagonals

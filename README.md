@@ -61,8 +61,20 @@ samples along each axis and take 32 MiB, or 64 MiB with its border. A sample is 
 `SUGGEST` gives up to 10,000 bricks. A wait may last a day, and a lease a week.
 
 On one test machine, an 8 GiB volume in 4 MiB bricks was uploaded at 110 MB/s and served at 40 padded
-bricks a second, in 180 MB of memory. `SUGGEST` took 2 s on the largest grid. Nothing near a terabyte
-has been tried, and the samples are in the store's disk tables, which are still experimental.
+bricks a second, in 180 MB of memory. In random order, uploads had slowed to about 45 MB/s by 20 GiB.
+Nothing larger has been tried, and the samples are in the store's disk tables, which are still
+experimental.
+
+- **Open files.** The store keeps one open for each 64 MiB of samples, so the real volume above
+  needs about 25,000, and connections may take three quarters of the limit. Set `ulimit -Hn` to over
+  four times the store's need. At the limit, uploads get `ERR down` and a restart can fail.
+- **Memory.** Saving a brick takes about eight times its size, so with the largest allow 1 GB or
+  more. Callers who stop reading their deliveries can fill any amount, until they're cut off. While
+  memory is short, an upload's connection can be reset with no reply, and it has to be sent again.
+- **Suggestions.** `SUGGEST` takes up to 2 s on the largest grid, and callers take turns, even those
+  who have left. One who has waited a minute gets `ERR busy`, so ask for many bricks at a time.
+- **Damage.** Samples that are damaged on disk get `ERR down`. Uploading the brick again doesn't
+  repair them, so keep a backup (`stet deploy backup`).
 
 ## What's proved, and what isn't
 The proofs take the store's word for what it does, and cover calls that return. They don't rule out

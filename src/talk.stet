@@ -31,7 +31,7 @@ const unsent_offer_pause = 10s
 const ranking_queue_timeout = 60s
 
 // Bodies aren't counted in memory_per_connection, since the listener makes large ones wait until
-// there's memory for them.
+// there's memory to read them. Saving one takes more, as README.md says under Limits.
 pub const options: listener.Options = listener.Options {
   idle_timeout: 1h,  // A caller may analyze for a long time between requests.
   read_timeout: 60s,
