@@ -1,48 +1,43 @@
 # Notes
 
 ## Open questions about the spec
-- **What lies past the edge of the volume?** Nothing does, so a padded brick is cut off there, and
-  its reply says which region it covers. No samples are made up.
-- **Does a delivery go stale if its own share of a replaced brick came back the same?** It does. The
-  spec says "those deliveries that used its samples", so old and new samples aren't compared.
-- **Can a region be withdrawn before its new images exist?** No. Reimaging a region means replacing
-  each of its bricks, and until a brick is replaced its old samples are served.
-- **Can a border be wider than a brick?** No. A neighbor is one of the 26 adjacent bricks.
-- **Who may upload?** The spec names no accounts, so anyone who can reach the port may do anything.
-- **Should a list of suggestions be a plan?** It isn't: each brick is rated alone. On an empty
-  volume the first eight lie at two corners and unlock nothing, where eight at one would unlock a
-  brick. Rating each as if those before it had arrived would suit an uploader who sends a batch.
-- **Who should give way when memory is short?** Deliveries that aren't being read can crowd out
-  uploads, whose connections are then reset. A cap on the deliveries under way would protect the
-  uploads, but a few stalled analysts could then hold up all the others for a minute at a time.
-- **Should an upload repair a brick that's damaged on disk?** It can't: a repeat gets `OK` and
-  changes nothing, and the next version has its connection reset, since the store reads a row to
-  replace it. Repair would need the samples kept in files of their own.
+None.
 
 ## Rules that must always hold
 1. I'm never served a padded brick before every brick that it touches has arrived, diagonals
-   included, and I can have it as soon as they have.
+   included, and I can have it as soon as they have, unless one of them is withdrawn.
 2. The samples that I'm served are exactly those of the same region of the whole volume.
 3. Replacing a brick marks every delivery that used its samples as stale, and no other.
 4. A damaged brick is never accepted, and a retry never undoes a reimaging or marks anything stale.
 5. Once I'm told that a brick is stored, it survives a crash or a power failure.
 6. No ready brick is forgotten: it's offered for analysis until someone finishes it from its
-   current samples.
-7. The bricks that I'm told to send are missing, and no other would unlock more work.
+   current samples. One that's ready again after a withdrawal is offered even if it was done before.
+7. The bricks that I'm told to send are missing or withdrawn, and no other would unlock more work.
+8. No current delivery ever has a withdrawn sample, and a withdrawal marks no delivery that used
+   none of its bricks.
+9. A withdrawal or a restoring happens whole or not at all, and once confirmed it survives a crash.
+10. No retry withdraws new images or brings back withdrawn ones, and restoring one withdrawal never
+    lifts another's hold.
 
 ## Other rules
 - A server holds one volume. Its layout can change until the first brick arrives, and after that a
-  start with another layout exits with 2.
+  start with another layout exits with 2, even if every brick is withdrawn.
+- Padding is cut off at the volume's edge, so no samples are made up.
+- A border is at most a brick wide, so a neighbor is one of the 26 adjacent bricks.
+- There's no sign-in. Anyone who can reach the port may do anything.
 - A new version of a brick is a replacement even if its samples are the same. The old samples aren't
-  kept.
-- Everyone who gets a padded brick between two replacements gets the same delivery id.
-- The deliveries that one replacement marks join the `STALE` list in order of z, y and x.
+  kept, and a delivery goes stale even if its own share of the brick is unchanged.
+- Everyone who gets a padded brick gets the same delivery id, until that delivery goes stale.
+- The deliveries that one replacement or withdrawal marks join the `STALE` list together, in order
+  of z, y and x.
 - A delivery is recorded before it's sent, so one that was lost on the way can still go stale. On a
   full disk, the server still starts and answers lookups, but only bricks that already have a
   current delivery can be fetched.
-- Each suggestion is rated as if it alone were sent next, and isn't reserved for whoever asked. Ties
-  go to the brick whose neighborhood has the padded brick that's closest to ready, and then to the
-  lowest z, y and x.
+- Deliveries aren't capped, so those that aren't being read can crowd out uploads.
+- Damage on disk is mended from a backup. No upload repairs it.
+- Suggestions are rated singly, each as if it alone were sent next, and aren't reserved for whoever
+  asked. Ties go to the brick whose neighborhood has the padded brick that's closest to ready, and
+  then to the lowest z, y and x.
 - `NEXT` offers bricks in order of z, y and x, and those whose lease has ended come last, in the
   order that they ended. Leases follow the machine's clock, and outlast a restart.
 - If the server finds that it can't send a brick that `NEXT` has leased, the brick is offered again
@@ -52,3 +47,10 @@
   after its lease has ended, and gets `ERR stale` for a stale one.
 - A connection is closed after an hour between requests, a minute of silence inside one, or half an
   hour spent sending one.
+- A withdrawal covers the bricks in its box that had arrived when it was made, even those that were
+  already withdrawn. It never holds one that arrives later, and its name is used up even if it
+  covers none.
+- A hold ends when its withdrawal is restored or the brick's next version is uploaded. The brick is
+  withdrawn until its last hold ends, and meanwhile a repeat of its upload gets `ERR withdrawn`.
+- A bad name, or corners the wrong way around, closes the connection like any other `ERR syntax`.
+  A coordinate over 1,048,576 is `ERR syntax` and not `ERR outside`, as in the other requests.
