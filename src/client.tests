@@ -22,3 +22,9 @@ pub fn upload(brick: Str, samples: [u8], version: Int = 1, connection: Str = "cl
     connection,
   )
 }
+
+// Returns the delivery and its brick, or NONE.
+pub fn next(wait_seconds: Int, lease_seconds: Int, connection: Str = "client") -> Text {
+  words = send("NEXT {wait_seconds} {lease_seconds}\n", connection).words().list()
+  if words is ["OK", id, brick, ..] { "{id} {brick}" } else { words.join(" ") }
+}

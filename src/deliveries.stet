@@ -1,6 +1,6 @@
 // The record of which padded bricks have been served, and which of those have gone stale.
 import server/store
-import ./geometry { Block, Brick }
+import ./geometry { Brick }
 
 // Deliveries are numbered from 1.
 pub type DeliveryId = Int where it >= 1
@@ -120,12 +120,12 @@ pub fn Deliveries.record(edit self, brick: Brick) -> DeliveryId {
   id
 }
 
-// Marks every delivery of these bricks as stale.
-pub fn Deliveries.mark_stale(edit self, block: Block) {
+// Marks every delivery of these bricks as stale, and lists them in this order.
+pub fn Deliveries.mark_stale(edit self, bricks: [Brick]) {
   claim every id: Int {
     match (old @by_id).row(id) {
       some(was) => @by_id.row(id)
-        == Delivery { ..was, is_stale: was.is_stale or block.has(was.brick) }
+        == Delivery { ..was, is_stale: was.is_stale or bricks.has(was.brick) }
       none => @by_id.row(id) is none
     }
   }
@@ -133,7 +133,6 @@ pub fn Deliveries.mark_stale(edit self, block: Block) {
   claim @keeps_stale_list(old self)
   claim if (old self).is_valid() { @is_valid() }
 
-  bricks = block.bricks()
   for done, brick in bricks {
     invariant if (old self).is_valid() { @is_valid() }
     invariant every id: Int {

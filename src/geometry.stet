@@ -31,6 +31,9 @@ pub Brick is Shown {
   fn text(self) -> Text { "{@x},{@y},{@z}" }
 }
 
+// Whether it's further along any axis than the other brick.
+pub fn Brick.is_beyond(self, other: Brick) -> Bool { @x > other.x or @y > other.y or @z > other.z }
+
 // The coordinates from `start` up to `end`, which isn't included.
 pub data Span { start: Coordinate, end: Coordinate } where start <= end
 
@@ -77,4 +80,11 @@ pub fn Block.bricks(self) -> List<Brick> {
   }
 
   bricks
+}
+
+// A box of bricks as a caller gives it, with both corners included. It may reach past the grid.
+pub data Corners { first: Brick, last: Brick } where not first.is_beyond(last)
+
+pub fn Corners.brick_count(self) -> Int {
+  (@last.x - @first.x + 1) * (@last.y - @first.y + 1) * (@last.z - @first.z + 1)
 }

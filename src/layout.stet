@@ -1,6 +1,6 @@
 // How the volume is cut into bricks.
 import server/store
-import ./geometry { Block, Brick, Coordinate, Region, Span, Triple }
+import ./geometry { Block, Brick, Coordinate, Corners, Region, Span, Triple }
 import ./rectangle { Rectangle }
 
 // The spec gives no limits, so these are generous sizes of our own.
@@ -184,6 +184,25 @@ pub fn Layout.neighborhood(self, brick: Brick) -> Block {
   }
 
   Block { x: @x.neighbors(brick.x), y: @y.neighbors(brick.y), z: @z.neighbors(brick.z) }
+}
+
+// The padded bricks that have a sample of any of these bricks, in order of z, y and x.
+pub fn Layout.users_of(self, sources: [Brick]) -> List<Brick> {
+  var users = Set<Brick>()
+  for source in sources { users.extend(@neighborhood(source).bricks()) }
+
+  users.keys().sorted()
+}
+
+pub fn Layout.block(self, corners: Corners) -> Block {
+  require @has(corners.last)
+
+  Corners { first, last } = corners
+  Block {
+    x: Span { start: first.x, end: last.x + 1 },
+    y: Span { start: first.y, end: last.y + 1 },
+    z: Span { start: first.z, end: last.z + 1 },
+  }
 }
 
 // No sample of a padded brick is left out: the brick that owns it is one that the padded brick

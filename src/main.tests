@@ -3,7 +3,7 @@ import tasks
 import server/scenarios {
   checkpoint, close, move_clock, power_loss, send_sigterm, set_disk_fault, start, wait, write_bytes,
 }
-import ./client { checksum, flags, send, upload }
+import ./client { checksum, flags, next, send, upload }
 
 with scenarios
 
@@ -160,12 +160,6 @@ test "a fetch that races a replacement is stale exactly if it got the old sample
 }
 
 // ## Handing out work
-
-// Returns the delivery and its brick, or NONE.
-fn next(wait_seconds: Int, lease_seconds: Int, connection: Str = "client") -> Text {
-  words = send("NEXT {wait_seconds} {lease_seconds}\n", connection).words().list()
-  if words is ["OK", id, brick, ..] { "{id} {brick}" } else { words.join(" ") }
-}
 
 test "a waiting caller gets a brick the moment that it's ready" {
   with_row(() => {
@@ -385,13 +379,13 @@ test "a shutdown answers a waiting caller" {
 
 test "suggestions and the status follow the uploads" {
   with_row(() => {
-    expect send("STATUS\n") == "OK bricks=3 arrived=0 unfinished=0 deliveries=0 stale=0"
+    expect send("STATUS\n") == "OK bricks=3 arrived=0 unfinished=0 deliveries=0 stale=0 withdrawn=0"
     expect upload("2,0,0", "ij") == "OK"
     expect send("SUGGEST 5\n") == "OK 2\n1,0,0 1\n0,0,0 0"
     expect upload("1,0,0", "efgh") == "OK"
     expect send("SUGGEST 5\n") == "OK 1\n0,0,0 2"
     expect next(0, 60) == "1 2,0,0"
-    expect send("STATUS\n") == "OK bricks=3 arrived=2 unfinished=1 deliveries=1 stale=0"
+    expect send("STATUS\n") == "OK bricks=3 arrived=2 unfinished=1 deliveries=1 stale=0 withdrawn=0"
   })
 }
 

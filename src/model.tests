@@ -147,7 +147,7 @@ fn Model.check_status(self) {
   stale = @served.count(served => served.is_stale)
   expect send("STATUS\n")
     == "OK bricks={bricks.size} arrived={@versions.size} unfinished={unfinished} "
-      + "deliveries={@served.size} stale={stale}"
+      + "deliveries={@served.size} stale={stale} withdrawn=0"
 }
 
 fn restart(settings: [Text]) {

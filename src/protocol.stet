@@ -1,11 +1,12 @@
 // Parses the line that begins each request. README.md describes the protocol.
 import codec
 import ./deliveries { DeliveryId, Position }
-import ./geometry { Brick, Triple }
+import ./geometry { Brick, Corners, Triple }
 import ./layout
 import ./state { Version }
 import ./suggest
 import ./upload { Checksum }
+import ./withdrawals { Name }
 
 type BodySize = Int where 0 <= it <= layout.max_brick_bytes
 type WaitSeconds = Int where 0 <= it <= 24 * 60 * 60
@@ -20,10 +21,17 @@ pub type Request =
   | next(wait: Duration, lease: Duration)
   | done(DeliveryId)
   | suggest(suggest.Count)
+  | withdraw(Name, Corners)
   | query(Query)
 
 // A request that only looks something up.
-pub type Query = layout | brick(Brick) | delivery(DeliveryId) | stale(after: Position) | status
+pub type Query =
+  | layout
+  | brick(Brick)
+  | delivery(DeliveryId)
+  | stale(after: Position)
+  | withdrawal(Name)
+  | status
 
 pub fn parse(line: [u8]) -> Request? {
   match (try line.utf8()).words().list() {
@@ -40,10 +48,12 @@ pub fn parse(line: [u8]) -> Request? {
     )
     ["DONE", id] => :done(try parse_id(id))
     ["SUGGEST", count] => :suggest(try suggest.Count.of(try parse_number(count)))
+    ["WITHDRAW", name, first, last] => :withdraw(try Name.of(name), try parse_corners(first, last))
     ["LAYOUT"] => :query(:layout)
     ["BRICK", brick] => :query(:brick(try parse_brick(brick)))
     ["DELIVERY", id] => :query(:delivery(try parse_id(id)))
     ["STALE", after] => :query(:stale(try Position.of(try parse_number(after))))
+    ["WITHDRAWAL", name] => :query(:withdrawal(try Name.of(name)))
     ["STATUS"] => :query(:status)
     else => none
   }
@@ -56,6 +66,13 @@ fn parse_id(text: Str) -> DeliveryId? { DeliveryId.of(try parse_number(text)) }
 fn parse_brick(text: Str) -> Brick? {
   Triple { x, y, z } = try Triple.read(text)
   Brick { x, y, z }
+}
+
+fn parse_corners(first_text: Str, last_text: Str) -> Corners? {
+  first = try parse_brick(first_text)
+  last = try parse_brick(last_text)
+  if first.is_beyond(last) { return none }
+  Corners { first, last }
 }
 
 fn parse_checksum(text: Str) -> Checksum? {

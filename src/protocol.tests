@@ -20,3 +20,19 @@ test "a number that's malformed or out of range is refused" {
   )
   expect parse(line) is none
 }
+
+test "a name has 1 to 32 ASCII letters, digits or hyphens" {
+  request = each("WITHDRAWAL NAME", "WITHDRAW NAME 0,0,0 0,0,0")
+  for name in ["a", "-", "7", "Fold-09-az-AZ", "x".repeat(32)] {
+    expect parse(request.replace("NAME", name)) is not none
+  }
+
+  for name in ["", "a_b", "a b", "a.b", "a,b", "é", "a\0", "@", "[", "x".repeat(33)] {
+    expect parse(request.replace("NAME", name)) is none
+  }
+}
+
+test "a box's first corner isn't beyond its last on any axis" {
+  expect parse("WITHDRAW a 1,1,1 {each("1,1,1", "1048576,1048576,1048576")}") is not none
+  expect parse("WITHDRAW a 1,1,1 {each("0,2,2", "2,0,2", "2,2,0", "1048577,1,1")}") is none
+}

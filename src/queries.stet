@@ -10,6 +10,7 @@ pub fn answer(state: State, query: Query) -> Text {
     :layout => "OK {state.layout}\n"
     :brick(brick) => {
       arrival = state.arrival(brick) else return "NONE\n"
+      if state.withdrawals.is_withdrawn(brick) { return "WITHDRAWN {arrival.version}\n" }
       "OK {arrival.version} {codec.hex(arrival.checksum)}\n"
     }
     :delivery(id) => {
@@ -20,10 +21,12 @@ pub fn answer(state: State, query: Query) -> Text {
       page = state.deliveries.stale_page(after, stale_page_size)
       listing(page.map(entry => "{entry.position} {entry.id} {entry.brick}"))
     }
+    :withdrawal(name) => "OK {state.withdrawal(name)}\n"
     :status => {
-      "OK bricks={state.layout.brick_count()} arrived={state.arrivals.size()} "
+      withdrawn = state.withdrawals.withdrawn_count()
+      "OK bricks={state.layout.brick_count()} arrived={state.arrivals.size() - withdrawn} "
         + "unfinished={state.work.size()} deliveries={state.deliveries.by_id.size()} "
-        + "stale={state.deliveries.stale_log.size()}\n"
+        + "stale={state.deliveries.stale_log.size()} withdrawn={withdrawn}\n"
     }
   }
 }

@@ -4,12 +4,13 @@ part guarantees
 import server/saved_state
 import server/store
 import ./deliveries { Deliveries, Delivery, DeliveryId }
-import ./geometry { Brick, Triple }
+import ./geometry { Brick, Corners, Triple }
 import ./layout { Layout, brick_is_numbered }
 import ./rejection { Rejection }
 import ./samples { Samples, matching_byte, sample_offset }
 import ./suggest { Suggestion }
 import ./upload { Checksum, Upload }
+import ./withdrawals { Name, Progress, Withdrawals }
 import ./work { WorkQueue }
 
 // A brick's first version is 1, and each reimaging adds 1.
@@ -24,6 +25,7 @@ pub type State {
   samples: Samples = Samples(),
   pub readonly deliveries: Deliveries = Deliveries(),
   pub readonly work: WorkQueue = WorkQueue(),
+  pub readonly withdrawals: Withdrawals = Withdrawals(),
 }
 
 pub State is store.Tables
@@ -124,17 +126,21 @@ pub fn State.accept(edit self, upload: Upload, version: Version) {
   brick = upload.brick
   arrival = Arrival { version, checksum: upload.checksum }
   stored = @arrivals.get(brick)
-  if stored == arrival { return }
+  if stored == arrival {
+    if @withdrawals.is_withdrawn(brick) { fail Rejection.withdrawn }
+    return
+  }
+
   if version - 1 != (stored?.version else 0) { fail Rejection.conflict }
 
   @arrivals.put(brick, arrival)
   @samples.write(@layout, brick, upload.samples)
+  @withdrawals.end_holds(brick)
 
-  neighborhood = @layout.neighborhood(brick)
-  if stored is not none { @deliveries.mark_stale(neighborhood) }
+  users = @layout.neighborhood(brick).bricks()
+  if stored is not none { @deliveries.mark_stale(users) }
 
   // Any of these that's ready has either just become so, or has new samples to analyze.
-  users = neighborhood.bricks()
   for done, padded in users {
     invariant every other: Brick {
       if users[..done].has(other) and @can_deliver(other) {
@@ -153,10 +159,15 @@ pub fn State.arrival(self, brick: Brick) -> Arrival? {
   @arrivals.get(brick)
 }
 
-// Whether every brick that the padded brick has a sample of has arrived.
+// Whether the brick has arrived, and isn't withdrawn.
+fn State.is_usable(self, brick: Brick) -> Bool {
+  @arrivals.has(brick) and not @withdrawals.is_withdrawn(brick)
+}
+
+// Whether every brick that the padded brick has a sample of is usable.
 spec fn State.has_every_source(self, padded: Brick) -> Bool {
   every source: Brick {
-    if @layout.uses(padded, source) { @arrivals.row(source) is not none }
+    if @layout.uses(padded, source) { @is_usable(source) }
   }
 }
 
@@ -164,19 +175,43 @@ fn State.is_ready(self, brick: Brick) -> Bool {
   require @layout.has(brick)
   claim result == @has_every_source(brick)
 
-  @layout.neighborhood(brick).bricks().all(source => @arrivals.has(source))
+  @layout.neighborhood(brick).bricks().all(source => @is_usable(source))
+}
+
+// ## Withdrawals
+
+// Holds back the bricks in the box that have arrived. A repeat changes nothing, so however late it
+// comes, it can't withdraw new images.
+pub fn State.withdraw(edit self, name: Name, corners: Corners) -> Progress {
+  if not @layout.has(corners.last) { fail Rejection.outside }
+  if corners.brick_count() > withdrawals.max_box_bricks { fail Rejection.size }
+  if @withdrawals.progress(name) is some(earlier) {
+    if earlier.corners != corners { fail Rejection.conflict }
+    return earlier
+  }
+
+  covered = @layout.block(corners).bricks().filter(brick => @arrivals.has(brick))
+  users = @layout.users_of(@withdrawals.add(name, corners, covered))
+  @deliveries.mark_stale(users)
+  for padded in users { @work.withhold(padded) }
+
+  @withdrawal(name)
+}
+
+pub fn State.withdrawal(self, name: Name) -> Progress {
+  @withdrawals.progress(name) else fail Rejection.unknown
 }
 
 // ## Suggestions
 
 spec fn State.is_missing(self, brick: Brick) -> Bool {
-  @layout.has(brick) and @arrivals.row(brick) is none
+  @layout.has(brick) and not @is_usable(brick)
 }
 
-// Whether every other brick that the padded brick has a sample of has arrived.
+// Whether every other brick that the padded brick has a sample of is usable.
 spec fn State.waits_only_for(self, padded: Brick, brick: Brick) -> Bool {
   every source: Brick {
-    if @layout.uses(padded, source) { source == brick or @arrivals.row(source) is not none }
+    if @layout.uses(padded, source) { source == brick or @is_usable(source) }
   }
 }
 
@@ -222,7 +257,7 @@ pub fn State.suggestions(self, count: suggest.Count) -> List<Suggestion> {
   suggest.best(@layout, has_arrived, count)
 }
 
-// Returns whether each brick has arrived, in the order of `Layout.index_of`.
+// Returns whether each brick is usable, in the order of `Layout.index_of`.
 fn State.arrival_flags(self) -> List<Bool> {
   claim result.size == @layout.brick_count()
   claim every brick: Brick {
@@ -242,7 +277,7 @@ fn State.arrival_flags(self) -> List<Bool> {
     invariant every brick: Brick {
       if @is_valid() and @layout.has(brick) {
         has_arrived.get(@layout.index_of(brick))
-          == (@arrivals.row(brick) is not none and _rest.rows_left().get(brick) is none)
+          == (@is_usable(brick) and _rest.rows_left().get(brick) is none)
       }
     }
 
@@ -253,7 +288,7 @@ fn State.arrival_flags(self) -> List<Bool> {
       }
     }
 
-    has_arrived[@layout.index_of(arrived)] = true
+    has_arrived[@layout.index_of(arrived)] = not @withdrawals.is_withdrawn(arrived)
   }
 
   has_arrived

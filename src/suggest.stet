@@ -1,5 +1,6 @@
 // Ranks the missing bricks by how much work each would unlock. The ranking is worked out afresh
-// from the bricks that have arrived, so there are no running totals to keep in step.
+// from the bricks that have arrived, so there are no running totals to keep in step. Here a
+// withdrawn brick counts as one that hasn't arrived.
 import ./geometry { Brick }
 import ./layout { Layout, brick_is_numbered }
 

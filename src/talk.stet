@@ -12,13 +12,14 @@ import server/saved_state
 import server/slots
 import server/store
 import ./deliveries { DeliveryId }
-import ./geometry { Brick }
+import ./geometry { Brick, Corners }
 import ./protocol { Request, UploadHeader }
 import ./queries
 import ./rejection { Rejection }
 import ./state { State, database }
 import ./suggest
 import ./upload
+import ./withdrawals { Name }
 
 const max_line_size = 256
 
@@ -72,6 +73,7 @@ fn respond(edit connection: listener.Connection, edit caller: Caller, request: R
     :next(wait, lease) => send_next(edit connection, edit caller, wait, lease)
     :done(id) => receive_done(edit connection, id)
     :suggest(count) => send_suggestions(edit connection, count)
+    :withdraw(name, corners) => withdraw(edit connection, name, corners)
     :query(query) => connection.send(queries.answer(database.state(), query))
   }
 }
@@ -92,6 +94,11 @@ fn receive_brick(edit connection: listener.Connection, header: UploadHeader) {
   verified = upload.verify(database.state().layout, header.brick, samples, header.checksum)
   database.change(rules.no_caller(), (state, _) => state.accept(verified, header.version))
   connection.send("OK\n")
+}
+
+fn withdraw(edit connection: listener.Connection, name: Name, corners: Corners) {
+  progress = database.change(rules.no_caller(), (state, _) => state.withdraw(name, corners))
+  connection.send("OK {progress}\n")
 }
 
 fn fetch(edit connection: listener.Connection, brick: Brick) {
@@ -172,8 +179,8 @@ fn wait_for_work(
   }
 }
 
-// A delivery is saved before its samples are read, so no replacement can miss it. If one has come
-// in between, this sends nothing and returns false, and the caller makes a new delivery.
+// A delivery is saved before its samples are read, so no replacement or withdrawal can miss it. If
+// one has come in between, this sends nothing and returns false, and the caller tries again.
 fn send_if_current(edit connection: listener.Connection, id: DeliveryId) -> Bool {
   // Nothing is sent unless the delivery's samples were read, and the last thing sent is those.
   claim before listener.Connection.send(_, _) {

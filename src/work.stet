@@ -58,3 +58,6 @@ pub fn WorkQueue.lease(edit self, brick: Brick, until: Moment) {
 }
 
 pub fn WorkQueue.finish(edit self, brick: Brick) { @bricks.remove(brick) }
+
+// Takes a brick that's no longer ready out of the queue, which ends any lease on it.
+pub fn WorkQueue.withhold(edit self, brick: Brick) { @bricks.remove(brick) }
