@@ -22,6 +22,7 @@ pub type Request =
   | done(DeliveryId)
   | suggest(suggest.Count)
   | withdraw(Name, Corners)
+  | restore(Name)
   | query(Query)
 
 // A request that only looks something up.
@@ -49,6 +50,7 @@ pub fn parse(line: [u8]) -> Request? {
     ["DONE", id] => :done(try parse_id(id))
     ["SUGGEST", count] => :suggest(try suggest.Count.of(try parse_number(count)))
     ["WITHDRAW", name, first, last] => :withdraw(try Name.of(name), try parse_corners(first, last))
+    ["RESTORE", name] => :restore(try Name.of(name))
     ["LAYOUT"] => :query(:layout)
     ["BRICK", brick] => :query(:brick(try parse_brick(brick)))
     ["DELIVERY", id] => :query(:delivery(try parse_id(id)))

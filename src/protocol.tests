@@ -22,7 +22,7 @@ test "a number that's malformed or out of range is refused" {
 }
 
 test "a name has 1 to 32 ASCII letters, digits or hyphens" {
-  request = each("WITHDRAWAL NAME", "WITHDRAW NAME 0,0,0 0,0,0")
+  request = each("WITHDRAWAL NAME", "RESTORE NAME", "WITHDRAW NAME 0,0,0 0,0,0")
   for name in ["a", "-", "7", "Fold-09-az-AZ", "x".repeat(32)] {
     expect parse(request.replace("NAME", name)) is not none
   }

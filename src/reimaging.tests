@@ -1,5 +1,6 @@
 // These tests withdraw regions from the real main, on a simulated network, disk and clock.
-import server/scenarios { checkpoint, send_sigterm, start }
+import tasks
+import server/scenarios { checkpoint, close, kill, send_sigterm, start, wait, write_bytes }
 import ./client { checksum, flags, next, send, upload }
 import ./main
 
@@ -54,10 +55,56 @@ fn reimage_half_of_the_fold() {
   expect send("DELIVERY 5\n") == "OK 1,0,0 current"
 }
 
-test "a region is withdrawn and reimaged" {
+fn withdraw_and_restore_the_blur() {
+  expect send("WITHDRAW blur 3,0,0 5,0,0\n") == "OK 3,0,0 5,0,0 covered=2 remaining=2"
+  expect send("BRICK 5,0,0\n") == "NONE"
+  kill()
+  close("client")
+  start(row_flags())
+  expect send("WITHDRAWAL blur\n") == "OK 3,0,0 5,0,0 covered=2 remaining=2"
+  expect send("RESTORE blur\n") == "OK 3,0,0 5,0,0 covered=2 remaining=0"
+  expect send("WITHDRAW blur 3,0,0 5,0,0\n") == "OK 3,0,0 5,0,0 covered=2 remaining=0"
+  expect send("BRICK 4,0,0\n") == "OK 1 {checksum("qrst")}"
+  expect send("BRICK 3,0,0\n") == "WITHDRAWN 1"
+}
+
+const final_status = "OK bricks=6 arrived=5 unfinished=3 deliveries=7 stale=3 withdrawn=0"
+
+fn restore_the_fold_for_a_waiting_caller() {
+  since = checkpoint()
+  (offer, _) = tasks.all(
+    () => send("NEXT 30 600\n", "analyst"),
+    () => {
+      wait(2200ms)
+      expect send("RESTORE fold\n") == "OK 2,0,0 3,0,0 covered=2 remaining=0"
+    },
+  )
+  expect offer == delivery(6, 2, "hIJKLm")
+  expect checkpoint().at - since.at < 2500
+  expect send("NEXT 0 600\n", "analyst") == delivery(7, 3, "Lmnopq")
+  expect send("STATUS\n") == final_status
+}
+
+fn send_bad_requests() {
+  expect send("WITHDRAW fold 2,0,0 4,0,0\n") == "ERR conflict"
+  expect send("WITHDRAW x 5,0,0 6,0,0\n") == "ERR outside"
+  expect send("RESTORE x\n") == "ERR unknown"
+  expect send("WITHDRAWAL Fold\n") == "ERR unknown"
+  for i, line in ["WITHDRAW x 3,0,0 2,0,0", "WITHDRAW a_b 0,0,0 0,0,0", "WITHDRAW x 9,0,0 8,0,0"] {
+    reply = write_bytes("stranger-{i}", "{line}\n", 1s)
+    expect reply.bytes() == "ERR syntax\n" and reply.is_closed()
+  }
+
+  expect send("STATUS\n") == final_status
+}
+
+test "overlapping regions are withdrawn, partly reimaged and restored" {
   with_row(() => {
     withdraw_the_fold()
     reimage_half_of_the_fold()
+    withdraw_and_restore_the_blur()
+    restore_the_fold_for_a_waiting_caller()
+    send_bad_requests()
   })
 }
 
@@ -106,5 +153,49 @@ test "a withdrawn brick still fixes the layout" {
     since = checkpoint()
     start(flags("24,1,1", "4,1,1", "2,0,0"))
     expect since.exit_codes() == [2]
+  })
+}
+
+// ## Coming back
+
+test "restoring offers a brick again under a new id, whether it was done or leased" {
+  with_row(() => {
+    withdraw_the_fold()
+    expect send("RESTORE fold\n") == "OK 2,0,0 3,0,0 covered=2 remaining=0"
+    expect send("NEXT 0 600\n") == delivery(5, 1, "defghi")
+    expect [next(0, 600), next(0, 600), next(0, 600)] == ["6 2,0,0", "7 3,0,0", "NONE"]
+    expect send("DONE 2\n") == "ERR stale"
+    expect upload("2,0,0", "ijkl") == "OK"
+  })
+}
+
+test "a repeated RESTORE ends no lease, and lifts no later withdrawal's hold" {
+  with_row(() => {
+    restored = "OK 2,0,0 3,0,0 covered=2 remaining=0"
+    withdraw_the_fold()
+    expect send("RESTORE fold\n") == restored
+    for x in 1..=3 { expect next(0, 600) == "{x + 4} {x},0,0" }
+
+    expect send("RESTORE fold\n") == restored
+    expect next(0, 600) == "NONE"
+
+    // One name begins with the other, and the two are stored side by side.
+    expect send("WITHDRAW fold-2 2,0,0 3,0,0\n") == "OK 2,0,0 3,0,0 covered=2 remaining=2"
+    expect send("RESTORE fold\n") == restored
+    expect send("BRICK 2,0,0\n") == "WITHDRAWN 1"
+  })
+}
+
+test "new images end every hold on a brick, and only a later withdrawal can hold them" {
+  with_row(() => {
+    for name in ["a", "b"] { expect send("WITHDRAW {name} 2,0,0 2,0,0\n").ends_with("=1") }
+
+    expect upload("2,0,0", "IJKL", version: 2) == "OK"
+    expect send("WITHDRAW c 2,0,0 2,0,0\n").ends_with(" remaining=1")
+    expect upload("2,0,0", "IJKL", version: 2) == "ERR withdrawn"
+    for name in ["a", "b"] { expect send("WITHDRAWAL {name}\n").ends_with(" remaining=0") }
+
+    expect send("RESTORE c\n").ends_with(" remaining=0")
+    expect send("FETCH 2,0,0\n") == delivery(5, 2, "hIJKLm")
   })
 }

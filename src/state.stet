@@ -141,6 +141,11 @@ pub fn State.accept(edit self, upload: Upload, version: Version) {
   if stored is not none { @deliveries.mark_stale(users) }
 
   // Any of these that's ready has either just become so, or has new samples to analyze.
+  @release_ready(users)
+}
+
+// Offers each of these padded bricks that's ready.
+fn State.release_ready(edit self, users: [Brick]) {
   for done, padded in users {
     invariant every other: Brick {
       if users[..done].has(other) and @can_deliver(other) {
@@ -195,6 +200,13 @@ pub fn State.withdraw(edit self, name: Name, corners: Corners) -> Progress {
   @deliveries.mark_stale(users)
   for padded in users { @work.withhold(padded) }
 
+  @withdrawal(name)
+}
+
+// Lifts the holds that the withdrawal still has. After that it has none, so a repeat does nothing.
+pub fn State.restore(edit self, name: Name) -> Progress {
+  returned = @withdrawals.lift(name)
+  @release_ready(@layout.users_of(returned))
   @withdrawal(name)
 }
 

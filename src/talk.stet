@@ -74,6 +74,7 @@ fn respond(edit connection: listener.Connection, edit caller: Caller, request: R
     :done(id) => receive_done(edit connection, id)
     :suggest(count) => send_suggestions(edit connection, count)
     :withdraw(name, corners) => withdraw(edit connection, name, corners)
+    :restore(name) => restore(edit connection, name)
     :query(query) => connection.send(queries.answer(database.state(), query))
   }
 }
@@ -98,6 +99,11 @@ fn receive_brick(edit connection: listener.Connection, header: UploadHeader) {
 
 fn withdraw(edit connection: listener.Connection, name: Name, corners: Corners) {
   progress = database.change(rules.no_caller(), (state, _) => state.withdraw(name, corners))
+  connection.send("OK {progress}\n")
+}
+
+fn restore(edit connection: listener.Connection, name: Name) {
+  progress = database.change(rules.no_caller(), (state, _) => state.restore(name))
   connection.send("OK {progress}\n")
 }
 

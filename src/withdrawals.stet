@@ -61,6 +61,21 @@ pub fn Withdrawals.add(edit self, name: Str, corners: Corners, covered: [Brick])
   pulled
 }
 
+// Ends this withdrawal's holds, and returns the bricks that no other withdrawal holds.
+pub fn Withdrawals.lift(edit self, name: Str) -> List<Brick> {
+  var returned = List<Brick>()
+  for hold in @holds.keys_in(:under(name)) {
+    @holds.remove(hold)
+    brick = hold.1
+    if @holds.count_by(it => it.brick, brick) == 0 {
+      @withdrawn.remove(brick)
+      returned.push(brick)
+    }
+  }
+
+  returned
+}
+
 // Ends every hold on the brick.
 pub fn Withdrawals.end_holds(edit self, brick: Brick) {
   for hold in @holds.all_with_key(it => it.brick, brick).keys() { @holds.remove(hold) }
