@@ -12,6 +12,8 @@ data Served { brick: Point, is_stale: Bool = false }
 
 data Lease { brick: Point, ends_at_hour: Int }
 
+data Pulled { first: Point, last: Point, covered: Int, held: List<Point> }
+
 type Model {
   whole: Specimen,
   versions: Map<Point, Int> = Map(),
@@ -19,6 +21,7 @@ type Model {
   leases: List<Lease> = [],   // Each brick's latest, in the order that they were taken.
   finished: Set<Point> = Set(),
   stale_list: List<Text> = [],  // The lines that a caller who follows it has been sent.
+  withdrawals: Map<Text, Pulled> = Map(),
   hour: Int = 0,
 }
 
@@ -26,8 +29,14 @@ fn show(point: Point) -> Text { "{point[0]},{point[1]},{point[2]}" }
 
 fn listing(lines: [Text]) -> Text { (["OK {lines.size}"] + lines).join("\n") }
 
+fn Model.is_withdrawn(self, brick: Point) -> Bool {
+  @withdrawals.any((_, pulled) => pulled.held.has(brick))
+}
+
+fn Model.is_missing(self, brick: Point) -> Bool { not @versions.has(brick) or @is_withdrawn(brick) }
+
 fn Model.lacks(self, padded: Point) -> List<Point> {
-  @whole.sources(padded).keys().filter(source => not @versions.has(source))
+  @whole.sources(padded).keys().filter(source => @is_missing(source))
 }
 
 // Sends a brick for the first time, or else reimages it.
@@ -37,7 +46,14 @@ fn Model.upload(edit self, brick: Point) {
   @versions[brick] = version
   expect upload(show(brick), @whole.brick_bytes(brick), version) == "OK"
 
-  users = @whole.bricks().filter(padded => @whole.sources(padded).has(brick))
+  for _, edit pulled in @withdrawals { pulled.held.retain(held => held != brick) }
+
+  @void_work_on([brick])
+}
+
+// The analysis of any padded brick that has a sample of these bricks no longer counts.
+fn Model.void_work_on(edit self, bricks: [Point]) {
+  users = @whole.bricks().filter(padded => @whole.sources(padded).has_any(Set.of(bricks)))
   @mark_stale(users)
 
   @leases.retain(lease => not users.has(lease.brick))
@@ -58,7 +74,53 @@ fn Model.mark_stale(edit self, bricks: [Point]) {
 
 fn Model.retry(self, brick: Point) {
   version = @versions.get(brick) else return
-  expect upload(show(brick), @whole.brick_bytes(brick), version) == "OK"
+  expect upload(show(brick), @whole.brick_bytes(brick), version)
+    == if @is_withdrawn(brick) { "ERR withdrawn" } else { "OK" }
+}
+
+fn Model.progress(self, name: Str) -> Text {
+  Pulled { first, last, covered, held } = @withdrawals.get(name) else return "ERR unknown"
+  "OK {show(first)} {show(last)} covered={covered} remaining={held.size}"
+}
+
+// Withdraws the box that has these two bricks at opposite corners.
+fn Model.withdraw(edit self, name: Str, a: Point, b: Point) {
+  first = [min(a[0], b[0]), min(a[1], b[1]), min(a[2], b[2])]
+  last = [max(a[0], b[0]), max(a[1], b[1]), max(a[2], b[2])]
+  reply = send("WITHDRAW {name} {show(first)} {show(last)}\n")
+  if @withdrawals.get(name) is some(earlier) {
+    is_repeat = earlier.first == first and earlier.last == last
+    expect reply == if is_repeat { @progress(name) } else { "ERR conflict" }
+    return
+  }
+
+  held = @versions.keys().filter(brick => [0, 1, 2].all(i => first[i] <= brick[i] <= last[i]))
+  @withdrawals[name] = Pulled { first, last, covered: held.size, held }
+  expect reply == @progress(name)
+  @void_work_on(held)
+}
+
+fn Model.withdraw_again(edit self, name: Str) {
+  Pulled { first, last, .. } = @withdrawals.get(name) else return
+  @withdraw(name, first, last)
+}
+
+fn Model.restore(edit self, name: Str) {
+  if edit @withdrawals.get(name) is some(pulled) { pulled.held.clear() }
+  expect send("RESTORE {name}\n") == @progress(name)
+}
+
+fn Model.check_withdrawals(self) {
+  for name in @withdrawals.keys() { expect send("WITHDRAWAL {name}\n") == @progress(name) }
+
+  for brick, version in @versions {
+    expect send("BRICK {show(brick)}\n")
+      == if @is_withdrawn(brick) {
+        "WITHDRAWN {version}"
+      } else {
+        "OK {version} {checksum(@whole.brick_bytes(brick))}"
+      }
+  }
 }
 
 fn Model.expect_delivery(edit self, request: Str, brick: Point) {
@@ -119,7 +181,7 @@ fn Model.done(edit self, index: Int) {
 
 fn Model.check_suggestions(self, count: Int) {
   waits = @whole.bricks().map(padded => @lacks(padded))
-  missing = @whole.bricks().filter(brick => not @versions.has(brick))
+  missing = @whole.bricks().filter(brick => @is_missing(brick))
   rated = missing.map(brick => {
     unlocks = waits.count(lacks => lacks == [brick])
     fewest_missing = waits.filter(lacks => lacks.has(brick)).map(lacks => lacks.size).min()
@@ -145,9 +207,11 @@ fn Model.check_status(self) {
   bricks = @whole.bricks()
   unfinished = bricks.count(brick => @lacks(brick).is_empty() and not @finished.has(brick))
   stale = @served.count(served => served.is_stale)
+  arrived = bricks.count(brick => not @is_missing(brick))
+  withdrawn = bricks.count(brick => @is_withdrawn(brick))
   expect send("STATUS\n")
-    == "OK bricks={bricks.size} arrived={@versions.size} unfinished={unfinished} "
-      + "deliveries={@served.size} stale={stale} withdrawn=0"
+    == "OK bricks={bricks.size} arrived={arrived} unfinished={unfinished} "
+      + "deliveries={@served.size} stale={stale} withdrawn={withdrawn}"
 }
 
 fn restart(settings: [Text]) {
@@ -165,6 +229,7 @@ fn Model.fill_disk(edit self, brick: Point, restarts: Bool, settings: [Text]) {
 
   @check_status()
   @check_staleness()
+  @check_withdrawals()
   @check_suggestions(3)
   for served in @served.filter(it => not it.is_stale) { @fetch(served.brick) }
 
@@ -185,7 +250,7 @@ fn specimen_of(shape: Shape) -> Specimen {
 
 type Hours = Int where 1 <= it <= 3
 
-// A u8 picks among the bricks or the deliveries.
+// A u8 picks among the bricks, the deliveries or the withdrawals.
 type Action =
   | upload(u8)
   | retry(u8)
@@ -193,12 +258,18 @@ type Action =
   | next(lease: Hours)
   | done(u8)
   | suggest(u8)
+  | withdraw(name: u8, u8, u8)
+  | withdraw_again(u8)
+  | restore(u8)
   | clock_forward(Hours)
   | clock_back
   | power_loss
   | full_disk(u8, restarts: Bool)
 
 type Actions = List<Action> where it.size <= 24
+
+// Picks a name that's in use, or the next new one.
+fn Model.name(self, n: u8) -> Text { "w{n % (@withdrawals.size + 1)}" }
 
 // The session begins with the first `head_start` bricks of a shuffled order, so that it often
 // reaches bricks that are ready.
@@ -219,6 +290,11 @@ fn play(shape: Shape, seed: u8, head_start: u8, actions: [Action]) {
         :next(lease) => _ = model.next(lease)
         :done(n) => model.done(n % (model.served.size + 1))
         :suggest(n) => model.check_suggestions(Int(n) + 1)
+        :withdraw(n, a, b) => {
+          model.withdraw(model.name(n), bricks[a % bricks.size], bricks[b % bricks.size])
+        }
+        :withdraw_again(n) => model.withdraw_again(model.name(n))
+        :restore(n) => model.restore(model.name(n))
         :clock_forward(hours) => model.move_clock(hours)
         :clock_back => model.move_clock(-1)
         :power_loss => {
@@ -231,6 +307,8 @@ fn play(shape: Shape, seed: u8, head_start: u8, actions: [Action]) {
 
     model.check_status()
     model.check_staleness()
+    model.check_withdrawals()
+    model.check_suggestions(9)
     while model.next(1) {}
 
     // Once every lease has ended, all that's unfinished comes around again.
@@ -253,4 +331,23 @@ test "the server agrees with the model through a whole volume, and a reimaging o
   }
 
   play(each(Shape.all), 7, 0, actions)
+}
+
+test "the server agrees with the model through many overlapping withdrawals" {
+  set_time_limit(120s)
+  var actions = List<Action>(), rng = random.new(3)
+  for n in 0..20 {
+    for _ in 0..4 { actions.extend([:next(3), :fetch(u8(rng.below(256)))]) }
+
+    actions.extend([:done(u8(rng.below(256))), :upload(u8(rng.below(256)))])
+    actions.push(:withdraw(u8(n), u8(rng.below(256)), u8(rng.below(256))))
+    actions.extend([:retry(u8(rng.below(256))), :upload(u8(rng.below(256))), :suggest(3)])
+    actions.push(:withdraw_again(u8(rng.below(n + 1))))
+
+    // Each withdrawal overlaps with the next, and every few rounds they've all been restored.
+    if n > 0 { actions.push(:restore(u8(n - 1))) }
+    if n % 3 == 2 { actions.extend([:power_loss, :restore(u8(n))]) }
+  }
+
+  play(each(Shape.all), 7, each(4, 200), actions)
 }
