@@ -1,6 +1,9 @@
 // These tests withdraw regions from the real main, on a simulated network, disk and clock.
+import random
 import tasks
-import server/scenarios { checkpoint, close, kill, send_sigterm, start, wait, write_bytes }
+import server/scenarios {
+  checkpoint, close, kill, power_loss, send_sigterm, set_disk_fault, start, wait, write_bytes,
+}
 import ./client { checksum, flags, next, send, upload }
 import ./main
 
@@ -197,5 +200,164 @@ test "new images end every hold on a brick, and only a later withdrawal can hold
 
     expect send("RESTORE c\n").ends_with(" remaining=0")
     expect send("FETCH 2,0,0\n") == delivery(5, 2, "hIJKLm")
+  })
+}
+
+// Takes and finishes all that's on offer, and returns how many bricks that was.
+fn analyze_all() -> Int {
+  var count = 0
+  while next(0, 600).cut(' ') is (id, some(_)) {
+    expect send("DONE {id}\n") == "OK"
+    count += 1
+  }
+
+  count
+}
+
+fn cube(side: Int, from: Int) -> List<Text> {
+  List.filled_by(side.pow(3), i => {
+    "{from + i % side},{from + i / side % side},{from + i / side / side}"
+  })
+}
+
+test "reimaging a withdrawn cube costs one analysis of each brick that touches it" {
+  set_time_limit(120s)
+  with_server(flags("10,10,10", "1,1,1", "1,1,1"), () => {
+    for brick in cube(10, from: 0) { expect upload(brick, "a") == "OK" }
+
+    expect analyze_all() == 1000
+    expect send("WITHDRAW cube 3,3,3 6,6,6\n") == "OK 3,3,3 6,6,6 covered=64 remaining=64"
+    marked = send("STALE 0\n").lines()[1..].map(line => Text(line.cut_last(' ').1 else line))
+    expect marked == cube(6, from: 2)
+
+    var bricks = cube(4, from: 3), rng = random.new(each(1, 2)), analyses = 0
+    rng.shuffle(edit bricks)
+    for brick in bricks {
+      expect upload(brick, "b", version: 2) == "OK"
+      analyses += analyze_all()
+    }
+
+    expect analyses == 216
+    expect send("STATUS\n")
+      == "OK bricks=1000 arrived=1000 unfinished=0 deliveries=1216 stale=216 withdrawn=0"
+  })
+}
+
+// ## Callers who act at the same time
+
+test "a brick that's asked for during a withdrawal is either refused or marked" {
+  with_row(() => {
+    expect upload("5,0,0", "uvwx") == "OK"
+    (request, refusal) = each(("FETCH 4,0,0\n", "ERR waiting"), ("NEXT 0 600\n", "NONE"))
+    (reply, withdrawn) = simulate(
+      only: [],
+      () => tasks.all(() => send(request, "analyst"), () => send("WITHDRAW end 5,0,0 5,0,0\n")),
+    )
+    expect withdrawn == "OK 5,0,0 5,0,0 covered=1 remaining=1"
+
+    marked = send("DELIVERY 5\n")
+    expect (reply == delivery(5, 4, "pqrstu") and marked == "OK 4,0,0 stale")
+      or (reply == refusal and marked is "OK 4,0,0 stale" | "ERR unknown")
+    expect next(0, 600) == "NONE"
+  })
+}
+
+test "a delivery goes stale while it's being sent, and isn't offered again when the sending fails" {
+  with_server(flags("256,256,4", "256,256,4", "0,0,0"), () => {
+    expect next(600, 600, "stuck") == ""
+    expect upload("0,0,0", "a".repeat(256 * 256 * 4)) == "OK"
+    expect send("DELIVERY 1\n") == "OK 0,0,0 current"
+    expect send("WITHDRAW slab 0,0,0 0,0,0\n") == "OK 0,0,0 0,0,0 covered=1 remaining=1"
+    expect send("DELIVERY 1\n") == "OK 0,0,0 stale"
+
+    close("stuck")
+    wait(11s)
+    expect next(0, 600) == "NONE"
+  })
+}
+
+test "when two callers take one name at once, only one box is withdrawn" {
+  with_row(() => {
+    replies = simulate(only: [], () => {
+      tasks.map_index(2, x => send("WITHDRAW fold {x},0,0 {x},0,0\n", "caller-{x}"))
+    })
+
+    winner = if replies[0] == "ERR conflict" { 1 } else { 0 }
+    expect replies[winner] == "OK {winner},0,0 {winner},0,0 covered=1 remaining=1"
+    expect replies[1 - winner] == "ERR conflict"
+    expect send("BRICK {winner},0,0\n") == "WITHDRAWN 1"
+    expect send("BRICK {1 - winner},0,0\n").starts_with("OK 1 ")
+  })
+}
+
+test "in any order, retries leave new images alone, and a restoring leaves other holds" {
+  with_row(() => {
+    withdraw_the_fold()
+    replies = simulate(only: [], () => tasks.map_index(5, i => match i {
+      0 => upload("2,0,0", "IJKL", 2, "microscope")
+      1 => send("WITHDRAW fold 2,0,0 3,0,0\n", "retry")
+      2 => send("WITHDRAW blur 3,0,0 4,0,0\n", "blur")
+      else => send("RESTORE fold\n", "restore-{i}")
+    }))
+
+    expect replies.all(reply => reply.starts_with("OK"))
+    expect send("WITHDRAWAL fold\n") == "OK 2,0,0 3,0,0 covered=2 remaining=0"
+    expect send("WITHDRAWAL blur\n") == "OK 3,0,0 4,0,0 covered=2 remaining=2"
+    expect send("NEXT 0 600\n") == delivery(5, 1, "defghI")
+    expect next(0, 600) == "NONE"
+  })
+}
+
+// ## Faults
+
+// What can be seen of the fold, once a request that got no reply has settled and the power has
+// failed.
+fn fold_after_power_loss() -> List<Text> {
+  wait(1m)
+  power_loss()
+  start(row_flags())
+  [send("WITHDRAWAL fold\n", "after"), send("STATUS\n", "after")]
+}
+
+const fold_is_withdrawn: List<Text> = [
+  "OK 2,0,0 3,0,0 covered=2 remaining=2",
+  "OK bricks=6 arrived=3 unfinished=0 deliveries=4 stale=3 withdrawn=2",
+]
+
+test "whatever fails, a withdrawal happens whole or not at all, and a confirmed one is kept" {
+  with_row(() => {
+    reply = simulate(() => send("WITHDRAW fold 2,0,0 3,0,0\n"))
+    seen = fold_after_power_loss()
+    if seen != fold_is_withdrawn {
+      expect not reply.starts_with("OK")
+      expect seen
+        == ["ERR unknown", "OK bricks=6 arrived=5 unfinished=2 deliveries=4 stale=0 withdrawn=0"]
+    }
+  })
+}
+
+test "whatever fails, a restoring happens whole or not at all, and a confirmed one is kept" {
+  with_row(() => {
+    expect send("WITHDRAW fold 2,0,0 3,0,0\n").starts_with("OK ")
+    replies = simulate(() => tasks.map_index(2, i => send("RESTORE fold\n", "try-{i}")))
+    seen = fold_after_power_loss()
+    if seen != fold_is_withdrawn or replies.any(reply => reply.starts_with("OK")) {
+      expect seen == [
+        "OK 2,0,0 3,0,0 covered=2 remaining=0",
+        "OK bricks=6 arrived=5 unfinished=3 deliveries=4 stale=3 withdrawn=0",
+      ]
+    }
+  })
+}
+
+test "on a full disk nothing is withdrawn, and the name stays free" {
+  with_row(() => {
+    set_disk_fault(:full)
+    expect send("WITHDRAW fold 0,0,0 3,0,0\n") == "ERR down"
+    expect send("WITHDRAWAL fold\n") == "ERR unknown"
+    expect send("DELIVERY 2\n") == "OK 1,0,0 current"
+
+    set_disk_fault(:ok)
+    withdraw_the_fold()
   })
 }
