@@ -10,6 +10,7 @@ import os
 import random
 import resource
 import socket
+import shutil
 import subprocess
 import time
 from concurrent.futures import ThreadPoolExecutor
@@ -79,12 +80,15 @@ class Client:
         return delivery, parse(brick)
 
 
+def command(data, size, brick, border):
+    return [os.environ["PROGRAM"], "--listen", f"127.0.0.1:{PORT}", "--data", data, "--volume",
+            show(size), "--brick", show(brick), "--border", show(border), "--sample-bytes", "2"]
+
+
 @contextlib.contextmanager
 def server(data, size, brick, border, before_start=None):
     process = subprocess.Popen(
-        [os.environ["PROGRAM"], "--listen", f"127.0.0.1:{PORT}", "--data", data, "--volume",
-         show(size), "--brick", show(brick), "--border", show(border), "--sample-bytes", "2"],
-        stdout=subprocess.PIPE, preexec_fn=before_start)
+        command(data, size, brick, border), stdout=subprocess.PIPE, preexec_fn=before_start)
     try:
         assert process.stdout.readline().startswith(b"listening"), "the server didn't start"
         yield process
@@ -155,6 +159,62 @@ def largest_grid():
         assert len(suggestions) == 10000 and suggestions[0] == ["254,126,126", "1"]
 
 
+def upload_and_fetch_all(volume):
+    def work(bricks, step):
+        client = Client()
+        for brick in bricks:
+            step(client, brick)
+
+    with ThreadPoolExecutor(32) as pool:
+        for step in (lambda client, brick: client.upload(brick, volume.cut(brick)),
+                     lambda client, brick: client.receive(f"FETCH {show(brick)}", volume)):
+            list(pool.map(work, [volume.bricks[i::32] for i in range(32)], [step] * 32))
+
+
+def stale_bricks(client):
+    bricks = []
+    while page := client.listing(f"STALE {len(bricks)}"):
+        bricks += [parse(brick) for _, _, brick in page]
+    return bricks
+
+
+def status(client):
+    return {name: int(count) for name, count in (w.split("=") for w in client.ask("STATUS")[1:])}
+
+
+def largest_withdrawal_with_kills():
+    volume = Volume((200, 101, 1), (1, 1, 1), (1, 1, 0))
+    layout = volume.size, volume.brick, volume.border
+    request = "WITHDRAW most 0,0,0 199,99,0"
+    withdrawn = "OK 0,0,0 199,99,0 covered=20000 remaining=20000".split()
+    with server("sheet", *layout):
+        upload_and_fetch_all(volume)
+        assert Client().ask("WITHDRAW all 0,0,0 199,100,0") == ["ERR", "size"]
+        before = status(Client())
+    after = {**before, "arrived": 200, "unfinished": 0, "stale": 20200, "withdrawn": 20000}
+
+    # Each kill comes later than the last, until one is too late to stop the withdrawal.
+    for delay in (0.01 * 1.5**n for n in range(20)):
+        with server("sheet", *layout):
+            client = Client()
+            if client.ask("WITHDRAWAL most") == withdrawn:
+                break
+            assert client.ask("WITHDRAWAL most") == ["ERR", "unknown"] and status(client) == before
+            client.socket.sendall(request.encode() + b"\n")
+            time.sleep(delay)
+
+    with server("sheet", *layout):
+        client = Client()
+        assert status(client) == after and client.ask(request) == withdrawn
+        assert stale_bricks(client) == sorted(volume.bricks, key=lambda brick: brick[::-1])
+        assert client.ask("RESTORE most")[-1] == "remaining=0"
+
+    with server("sheet", *layout):
+        client = Client()
+        assert status(client) == {**before, "stale": 20200}
+        assert client.receive("NEXT 0 600", volume) == ("20201", (0, 0, 0))
+
+
 def too_many_connections():
     def limit_files():
         resource.setrlimit(resource.RLIMIT_NOFILE, (128, 128))
@@ -171,7 +231,25 @@ def too_many_connections():
         assert admitted[1].receive("NEXT 0 600", volume) == ("1", (0, 0, 0))
 
 
-for check in crowd_then_kill_then_reimage, largest_bricks, largest_grid, too_many_connections:
-    start = time.monotonic()
-    check()
-    print(f"{check.__name__}: {time.monotonic() - start:.1f} s")
+def folder_from_before_withdrawals():
+    """The build at 179f6a4 wrote this folder. Its reserve files, named room, are left out."""
+    shutil.unpack_archive(f"{os.path.dirname(__file__)}/data/before-withdrawals.tar.gz", "old")
+    volume = Volume((4, 1, 1), (4, 1, 1), (1, 0, 0))
+    volume.data[:] = b"abcdefgh"
+    with server("old", volume.size, volume.brick, volume.border):
+        client = Client()
+        assert client.receive("FETCH 0,0,0", volume) == ("1", (0, 0, 0))
+        reply = client.ask("WITHDRAW only 0,0,0 0,0,0")
+        assert reply == "OK 0,0,0 0,0,0 covered=1 remaining=1".split()
+        assert status(client)["arrived"] == 0 and stale_bricks(client) == [(0, 0, 0)]
+
+    other_layout = command("old", volume.size, volume.brick, (2, 0, 0))
+    assert subprocess.run(other_layout, timeout=60).returncode == 2
+
+
+if __name__ == "__main__":
+    for check in (crowd_then_kill_then_reimage, largest_bricks, largest_grid, too_many_connections,
+                  largest_withdrawal_with_kills, folder_from_before_withdrawals):
+        start = time.monotonic()
+        check()
+        print(f"{check.__name__}: {time.monotonic() - start:.1f} s")
