@@ -85,6 +85,12 @@ pub fn Block.bricks(self) -> List<Brick> {
 // A box of bricks as a caller gives it, with both corners included. It may reach past the grid.
 pub data Corners { first: Brick, last: Brick } where not first.is_beyond(last)
 
+pub spec fn Corners.has(self, brick: Brick) -> Bool {
+  @first.x <= brick.x <= @last.x
+    and @first.y <= brick.y <= @last.y
+    and @first.z <= brick.z <= @last.z
+}
+
 pub fn Corners.brick_count(self) -> Int {
   (@last.x - @first.x + 1) * (@last.y - @first.y + 1) * (@last.z - @first.z + 1)
 }

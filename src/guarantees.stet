@@ -7,6 +7,8 @@ part of state
 pub spec fn State.is_valid(self) -> Bool {
   @arrivals_have_samples()
     and @deliveries.is_valid()
+    and @withdrawals.is_valid()
+    and @withdrawn_bricks_have_arrived()
     and @deliveries_are_ready()
     and @work_is_ready()
     and @ready_bricks_are_remembered()
@@ -14,7 +16,7 @@ pub spec fn State.is_valid(self) -> Bool {
 
 pub proof fn new_state_is_valid() { claim State {}.is_valid() }
 
-// Whether the brick is in the volume, and every brick that it has a sample of has arrived.
+// Whether the brick is in the volume, and every brick that it has a sample of is usable.
 spec fn State.can_deliver(self, brick: Brick) -> Bool {
   @layout.has(brick) and @has_every_source(brick)
 }
@@ -25,9 +27,23 @@ spec fn State.arrivals_have_samples(self) -> Bool {
   }
 }
 
+spec fn State.withdrawn_bricks_have_arrived(self) -> Bool {
+  every brick: Brick {
+    if @withdrawals.is_withdrawn(brick) { @arrivals.row(brick) is not none }
+  }
+}
+
+// Every brick that a delivery used has arrived, and only a stale one's can be withdrawn.
 spec fn State.deliveries_are_ready(self) -> Bool {
   every id: Int {
-    if @deliveries.by_id.row(id) is some(delivery) { @can_deliver(delivery.brick) }
+    if @deliveries.by_id.row(id) is some(delivery) {
+      @layout.has(delivery.brick) and every source: Brick {
+        if @layout.uses(delivery.brick, source) {
+          @arrivals.row(source) is not none
+            and (delivery.is_stale or not @withdrawals.is_withdrawn(source))
+        }
+      }
+    }
   }
 }
 
@@ -37,7 +53,7 @@ spec fn State.work_is_ready(self) -> Bool {
   }
 }
 
-// The only way out of the queue is to be finished, which takes a current delivery.
+// A ready brick only leaves the queue by being finished, which takes a current delivery.
 spec fn State.ready_bricks_are_remembered(self) -> Bool {
   every brick: Brick {
     if @can_deliver(brick) { @work.has(brick) or @deliveries.has_current(brick) }
@@ -67,6 +83,22 @@ pub proof fn served_bytes_were_uploaded(
   matching_byte(state.samples, layout, source, layout.region(source), uploaded, at, byte)
 }
 
+// The harm that a withdrawal is there to prevent: no sample of a current delivery lies in a brick
+// that any withdrawal holds.
+pub proof fn current_deliveries_have_no_held_sample(
+  state: State,
+  id: Int,
+  name: Text,
+  held: Brick,
+  at: Triple,
+) {
+  require state.is_valid(), state.withdrawals.has_hold(name, held)
+  require state.layout.has(held), state.layout.region(held).has(at)
+  claim if state.deliveries.by_id.row(id) is some(Delivery { brick, is_stale: false }) {
+    state.layout.has(brick) and not state.layout.padded_region(brick).has(at)
+  }
+}
+
 // ## Every change
 
 spec fn State.has_new_version(self, before: State, brick: Brick) -> Bool {
@@ -82,25 +114,71 @@ spec fn State.replaces_source_of(self, before: State, padded: Brick) -> Bool {
   }
 }
 
-// Whether the padded brick is ready, and the change brought it samples that nobody has analyzed.
-spec fn State.has_new_work(self, before: State, padded: Brick) -> Bool {
-  @can_deliver(padded) and any source: Brick {
-    @layout.uses(padded, source) and @has_new_version(before, source)
+// Whether the change withdrew a brick that the padded brick has a sample of.
+spec fn State.withdraws_source_of(self, before: State, padded: Brick) -> Bool {
+  any source: Brick {
+    @layout.uses(padded, source)
+      and @withdrawals.is_withdrawn(source)
+      and not before.withdrawals.is_withdrawn(source)
   }
 }
 
-// New samples put a brick on offer at once, even if it was leased or done. Nothing else adds a
-// brick to the queue, and only one with a current delivery can leave it.
+// Whether the padded brick is ready, and the change brought it new samples or withdrawn ones back.
+spec fn State.has_new_work(self, before: State, padded: Brick) -> Bool {
+  @can_deliver(padded) and any source: Brick {
+    @layout.uses(padded, source)
+      and (@has_new_version(before, source) or before.withdrawals.is_withdrawn(source))
+  }
+}
+
+// New or restored samples put a brick on offer at once, even if it was leased or done. Nothing else
+// adds a brick to the queue. One leaves it if it loses a source, or else only with a current
+// delivery.
 spec fn State.queues_precisely(self, before: State) -> Bool {
   every brick: Brick {
     if @has_new_work(before, brick) {
       @work.is_released(brick)
-    } else if before.work.has(brick) {
+    } else if before.work.has(brick) and not @withdraws_source_of(before, brick) {
       @work.has(brick) or before.deliveries.has_current(brick)
     } else {
       not @work.has(brick)
     }
   }
+}
+
+// Whether the change ended one of this withdrawal's holds without new images for that brick.
+spec fn State.lifts(self, before: State, name: Text) -> Bool {
+  any brick: Brick {
+    before.withdrawals.has_hold(name, brick)
+      and not @withdrawals.has_hold(name, brick)
+      and not @has_new_version(before, brick)
+  }
+}
+
+// A withdrawal gets all of its holds in the change that makes it, so no retry can add one. New
+// images end every hold on their brick. Otherwise a hold only ends along with all the rest of its
+// withdrawal's, in a change that ends no other's.
+spec fn State.holds_precisely(self, before: State) -> Bool {
+  begin_together = every name: Text, brick: Brick {
+    if @has_new_version(before, brick) {
+      not @withdrawals.has_hold(name, brick)
+    } else if before.withdrawals.by_name.row(name) is none
+        and @withdrawals.by_name.row(name) is some(made) {
+      @withdrawals.has_hold(name, brick)
+        == (made.corners.has(brick) and @arrivals.row(brick) is not none)
+    } else if @withdrawals.has_hold(name, brick) {
+      before.withdrawals.has_hold(name, brick)
+    }
+  }
+
+  end_together = every lifted: Text, name: Text, brick: Brick {
+    if @lifts(before, lifted) {
+      @withdrawals.has_hold(name, brick)
+        == (before.withdrawals.has_hold(name, brick) and name != lifted)
+    }
+  }
+
+  begin_together and end_together
 }
 
 spec fn State.samples_change_only_by_upload(self, before: State) -> Bool {
@@ -109,12 +187,15 @@ spec fn State.samples_change_only_by_upload(self, before: State) -> Bool {
   }
 }
 
-// A delivery begins as current, and goes stale exactly when a brick that it used is replaced.
+// A delivery begins as current, and goes stale exactly when a brick that it used is replaced or
+// withdrawn.
 spec fn State.marks_precisely(self, before: State) -> Bool {
   every id: Int {
     match before.deliveries.by_id.row(id) {
       some(was) => {
-        is_stale = was.is_stale or @replaces_source_of(before, was.brick)
+        is_stale = was.is_stale
+          or @replaces_source_of(before, was.brick)
+          or @withdraws_source_of(before, was.brick)
         @deliveries.by_id.row(id) == Delivery { ..was, is_stale }
       }
       none => not @deliveries.is_stale(id)

@@ -188,14 +188,25 @@ pub fn Layout.neighborhood(self, brick: Brick) -> Block {
 
 // The padded bricks that have a sample of any of these bricks, in order of z, y and x.
 pub fn Layout.users_of(self, sources: [Brick]) -> List<Brick> {
+  claim every padded: Brick {
+    result.has(padded) == any source in sources { @uses(padded, source) }
+  }
+
   var users = Set<Brick>()
-  for source in sources { users.extend(@neighborhood(source).bricks()) }
+  for done, source in sources {
+    invariant every padded: Brick {
+      users.has(padded) == any earlier in sources[..done] { @uses(padded, earlier) }
+    }
+
+    users.extend(@neighborhood(source).bricks())
+  }
 
   users.keys().sorted()
 }
 
 pub fn Layout.block(self, corners: Corners) -> Block {
   require @has(corners.last)
+  claim every brick: Brick { result.has(brick) == corners.has(brick) }
 
   Corners { first, last } = corners
   Block {

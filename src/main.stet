@@ -19,6 +19,9 @@ import ./work
 // No request but DONE calls the function that finishes a brick.
 claim never uses work.WorkQueue.finish except [talk.receive_done]
 
+// Only a withdrawal takes a brick out of the queue unfinished.
+claim never uses work.WorkQueue.withhold except [state.State.withdraw]
+
 // Samples are only written by the change that takes a checked upload.
 claim never uses samples.Samples.write except [state.State.accept]
 

@@ -146,6 +146,13 @@ test "a box is refused for being outside, then too large, then not the one that 
   })
 }
 
+test "a box may have 20,000 bricks and no more, whatever its shape" {
+  with_server(flags("60,60,200", "1,1,1", "0,0,0"), () => {
+    expect send("WITHDRAW a 1,2,3 20,26,42\n") == "OK 1,2,3 20,26,42 covered=0 remaining=0"
+    expect send("WITHDRAW b 1,1,3 3,59,115\n") == "ERR size"  // 3 × 59 × 113 is 20,001.
+  })
+}
+
 test "a withdrawn brick still fixes the layout" {
   with_server(row_flags(), () => {
     expect upload("0,0,0", "abcd") == "OK"

@@ -57,6 +57,10 @@ pub State is saved_state.Stored {
     kept_deliveries = tx.keeps_rule("a delivery only ever changes by going stale", stale_is_final)
     proved require kept_deliveries
 
+    names_are_final = after.withdrawals.by_name.all_old_rows(before.withdrawals.by_name, _ => false)
+    kept_names = tx.keeps_rule("a withdrawal is never changed or forgotten", names_are_final)
+    proved require kept_names
+
     // These cost nothing at run time. `stet prove` shows that no change can break them.
     if not tx.skips_proof {
       proved require if before.is_valid() { after.is_valid() }
@@ -64,6 +68,7 @@ pub State is saved_state.Stored {
       proved require after.marks_precisely(before)
       proved require after.deliveries.keeps_stale_list(before.deliveries)
       proved require after.queues_precisely(before)
+      proved require if before.is_valid() { after.holds_precisely(before) }
     }
   }
 }
@@ -87,8 +92,9 @@ pub fn State.accept(edit self, upload: Upload, version: Version) {
   spec is_repeat = (old @arrivals).row(upload.brick)
     == Arrival { version, checksum: upload.checksum }
   spec is_replacement = stored_version > 0 and version == stored_version + 1
+  spec was_withdrawn = (old @withdrawals).is_withdrawn(upload.brick)
 
-  claim succeeds == (is_repeat or version == stored_version + 1)
+  claim succeeds == ((is_repeat and not was_withdrawn) or version == stored_version + 1)
   claim if is_repeat or fails { identical(self, old self) }
   claim if succeeds {
     @arrivals.row(upload.brick) == Arrival { version, checksum: upload.checksum }
@@ -103,6 +109,19 @@ pub fn State.accept(edit self, upload: Upload, version: Version) {
   }
 
   claim @samples.differs_only_at(old @samples, upload.brick)
+
+  // A new version ends every hold on the brick, and no other.
+  spec is_new = version == stored_version + 1
+  claim identical(@withdrawals.by_name, old @withdrawals.by_name)
+  claim every name: Text, other: Brick {
+    @withdrawals.has_hold(name, other)
+      == ((old @withdrawals).has_hold(name, other) and not (is_new and other == upload.brick))
+  }
+
+  claim every other: Brick {
+    @withdrawals.is_withdrawn(other)
+      == ((old @withdrawals).is_withdrawn(other) and not (is_new and other == upload.brick))
+  }
 
   // A replacement marks precisely the deliveries that used the brick's samples.
   claim every id: Int {
@@ -146,6 +165,15 @@ pub fn State.accept(edit self, upload: Upload, version: Version) {
 
 // Offers each of these padded bricks that's ready.
 fn State.release_ready(edit self, users: [Brick]) {
+  claim identical(self, State { ..old self, work: @work })
+  claim every padded: Brick {
+    if users.has(padded) and @can_deliver(padded) {
+      @work.is_released(padded)
+    } else {
+      @work.same_at(old @work, padded)
+    }
+  }
+
   for done, padded in users {
     invariant every other: Brick {
       if users[..done].has(other) and @can_deliver(other) {
@@ -166,6 +194,8 @@ pub fn State.arrival(self, brick: Brick) -> Arrival? {
 
 // Whether the brick has arrived, and isn't withdrawn.
 fn State.is_usable(self, brick: Brick) -> Bool {
+  claim result == (@arrivals.row(brick) is not none and not @withdrawals.is_withdrawn(brick))
+
   @arrivals.has(brick) and not @withdrawals.is_withdrawn(brick)
 }
 
@@ -188,23 +218,89 @@ fn State.is_ready(self, brick: Brick) -> Bool {
 // Holds back the bricks in the box that have arrived. A repeat changes nothing, so however late it
 // comes, it can't withdraw new images.
 pub fn State.withdraw(edit self, name: Name, corners: Corners) -> Progress {
+  spec earlier = (old @withdrawals).by_name.row(name)
+  spec is_allowed = (old @layout).has(corners.first)
+    and (old @layout).has(corners.last)
+    and corners.brick_count() <= 20_000
+
+  claim succeeds == (is_allowed and (earlier is none or earlier?.corners == corners))
+  claim if fails or earlier is not none { identical(self, old self) }
+  claim if succeeds { @withdrawals.by_name.row(name)?.corners == corners }
+  claim @withdrawals.by_name.differs_only_at(old @withdrawals.by_name, name)
+  claim identical(self, State {
+    ..old self,
+    deliveries: @deliveries,
+    work: @work,
+    withdrawals: @withdrawals,
+  })
+
+  // A new withdrawal holds just the bricks in its box that have arrived.
+  spec is_new = is_allowed and earlier is none
+  claim every holder: Text, brick: Brick {
+    @withdrawals.has_hold(holder, brick)
+      == ((old @withdrawals).has_hold(holder, brick)
+        or (is_new and holder == name and corners.has(brick) and @arrivals.row(brick) is not none))
+  }
+
+  claim every brick: Brick {
+    @withdrawals.is_withdrawn(brick)
+      == ((old @withdrawals).is_withdrawn(brick)
+        or (is_new and corners.has(brick) and @arrivals.row(brick) is not none))
+  }
+
+  // It marks the deliveries that used those, and ends the leases on them, and no others.
+  claim @marks_precisely(old self) and @deliveries.keeps_stale_list(old @deliveries)
+  claim every padded: Brick {
+    if @withdraws_source_of(old self, padded) {
+      not @work.has(padded)
+    } else {
+      @work.same_at(old @work, padded)
+    }
+  }
+
+  claim if (old self).is_valid() { @is_valid() }
+
   if not @layout.has(corners.last) { fail Rejection.outside }
   if corners.brick_count() > withdrawals.max_box_bricks { fail Rejection.size }
-  if @withdrawals.progress(name) is some(earlier) {
-    if earlier.corners != corners { fail Rejection.conflict }
-    return earlier
+  if @withdrawals.progress(name) is some(progress) {
+    if progress.corners != corners { fail Rejection.conflict }
+    return progress
   }
 
   covered = @layout.block(corners).bricks().filter(brick => @arrivals.has(brick))
   users = @layout.users_of(@withdrawals.add(name, corners, covered))
   @deliveries.mark_stale(users)
-  for padded in users { @work.withhold(padded) }
-
+  @work.withhold(users)
   @withdrawal(name)
 }
 
 // Lifts the holds that the withdrawal still has. After that it has none, so a repeat does nothing.
 pub fn State.restore(edit self, name: Name) -> Progress {
+  claim succeeds == (@withdrawals.by_name.row(name) is not none)
+  claim identical(@withdrawals.by_name, old @withdrawals.by_name)
+  claim identical(self, State { ..old self, work: @work, withdrawals: @withdrawals })
+
+  // It ends all of this withdrawal's holds, and no other's.
+  claim every holder: Text, brick: Brick {
+    @withdrawals.has_hold(holder, brick)
+      == ((old @withdrawals).has_hold(holder, brick) and holder != name)
+  }
+
+  claim every brick: Brick {
+    if @withdrawals.is_withdrawn(brick) { (old @withdrawals).is_withdrawn(brick) }
+  }
+
+  // It offers precisely the bricks that become ready, and ends nobody else's lease.
+  claim every padded: Brick {
+    if @can_deliver(padded) and not (old self).can_deliver(padded) {
+      @work.is_released(padded)
+    } else {
+      @work.same_at(old @work, padded)
+    }
+  }
+
+  claim if (old self).is_valid() { @is_valid() }
+
   returned = @withdrawals.lift(name)
   @release_ready(@layout.users_of(returned))
   @withdrawal(name)

@@ -8,12 +8,13 @@ fn State.image(edit self, version: Version) {
   @accept(upload.verify(@layout, origin, "a", sha256.sha256("a")), version)
 }
 
-// Returns whether the rules allow this edit, to a volume whose one brick has been delivered and
-// then replaced.
+// Returns whether the rules allow this edit, to a volume whose one brick has been delivered,
+// withdrawn and then replaced.
 fn is_allowed(make_edit: fn(edit State) fails Rejection) -> Bool {
   var before = State()
   before.image(1)
   _ = before.deliver(origin)
+  _ = before.withdraw("fold", Corners { first: origin, last: origin })
   before.image(2)
 
   var after = copy before, tx = saved_state.fake_tx("", Moment.epoch())
@@ -41,4 +42,9 @@ test "a stale delivery can't be forgotten or made current" {
     state.deliveries = Deliveries()
     _ = state.deliver(origin)
   })
+}
+
+test "a withdrawal's name can't be freed" {
+  expect is_allowed(state => { _ = state.restore("fold") })
+  expect not is_allowed(state => { state.withdrawals = Withdrawals() })
 }

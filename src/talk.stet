@@ -98,11 +98,21 @@ fn receive_brick(edit connection: listener.Connection, header: UploadHeader) {
 }
 
 fn withdraw(edit connection: listener.Connection, name: Name, corners: Corners) {
+  claim before State.withdraw(_, asked, box) { asked == name and box == corners }
+  claim before listener.Connection.send(_, _) {
+    saved_state.Database.change returned _ and State.withdraw returned _
+  }
+
   progress = database.change(rules.no_caller(), (state, _) => state.withdraw(name, corners))
   connection.send("OK {progress}\n")
 }
 
 fn restore(edit connection: listener.Connection, name: Name) {
+  claim before State.restore(_, asked) { asked == name }
+  claim before listener.Connection.send(_, _) {
+    saved_state.Database.change returned _ and State.restore returned _
+  }
+
   progress = database.change(rules.no_caller(), (state, _) => state.restore(name))
   connection.send("OK {progress}\n")
 }

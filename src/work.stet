@@ -59,5 +59,11 @@ pub fn WorkQueue.lease(edit self, brick: Brick, until: Moment) {
 
 pub fn WorkQueue.finish(edit self, brick: Brick) { @bricks.remove(brick) }
 
-// Takes a brick that's no longer ready out of the queue, which ends any lease on it.
-pub fn WorkQueue.withhold(edit self, brick: Brick) { @bricks.remove(brick) }
+// Takes bricks that are no longer ready out of the queue, which ends any leases on them.
+pub fn WorkQueue.withhold(edit self, bricks: [Brick]) {
+  claim every brick: Brick {
+    if bricks.has(brick) { not @has(brick) } else { @same_at(old self, brick) }
+  }
+
+  for brick in bricks { @bricks.remove(brick) }
+}
