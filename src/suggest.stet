@@ -136,6 +136,8 @@ fn keep_best(edit kept: Heap<Suggestion>, count: Count, candidate: Suggestion) {
   kept.pop(comes_after)
   spec dropped = pushed[0]
   proof permutation_distinct(kept.items() + [dropped], pushed, it => it.brick)
+
+  // Only the worst was dropped, so all that are left outrank it.
   prove every it in kept.items() { it.unlocks >= dropped.unlocks and it != dropped }
   prove every it in all { it == dropped or kept.items().has(it) }
 }
