@@ -2,8 +2,9 @@
 
 A TCP server that receives a microscope volume as bricks, in any order. It serves each brick with a
 border of its neighbors' samples as soon as those have arrived, suggests which missing bricks would
-unlock the most work, and marks deliveries stale when a brick is reimaged. Everything is kept on
-disk, so an upload can go on for days and across restarts.
+unlock the most work, and marks deliveries stale when a brick is reimaged. A bad region can be
+withdrawn until its new images come. Everything is kept on disk, so an upload can go on for days and
+across restarts.
 
 ## Running it
     stet build
@@ -39,26 +40,42 @@ the volume ends inside it. A checksum is the SHA-256 of the samples, in hex.
 
 | Request | Reply |
 |-|-|
-| `UPLOAD brick version bytes checksum`, then the samples | `OK` once it's on disk. The version is 1 at first, and one more for each reimaging. A repeat changes nothing |
+| `UPLOAD brick version bytes checksum`, then the samples | `OK` once it's on disk. The version is 1 at first, and one more for each reimaging. A repeat changes nothing, and gets `ERR withdrawn` if the brick is withdrawn |
 | `SUGGEST count` | `OK n`, then n lines of `brick unlocks`, best first. `unlocks` counts the padded bricks that wait for that brick alone |
 | `FETCH brick` | A delivery: `OK id brick origin size bytes checksum`, then the samples. `origin` and `size` give the padded region, which is cut off at the volume's edges |
 | `NEXT wait lease` | A delivery of a ready brick that's not done or leased, or `NONE` after `wait` seconds. The brick is offered again after `lease` seconds |
-| `DONE id` | `OK`, and the brick isn't offered again unless it's affected by a reimaging |
+| `DONE id` | `OK`, and the brick isn't offered again unless it's affected by a reimaging or a withdrawal |
 | `DELIVERY id` | `OK brick current` or `OK brick stale` |
 | `STALE after` | `OK n`, then up to 1,000 lines of `position id brick`, in the order that they went stale. Pass 0 at first, and then the last position that you saw |
-| `BRICK brick` | `OK version checksum`, or `NONE` if it hasn't arrived |
+| `BRICK brick` | `OK version checksum`, `WITHDRAWN version`, or `NONE` if it hasn't arrived |
+| `WITHDRAW name first last` | `OK first last covered=N remaining=M` once it's on disk. It covers every brick that has arrived in the box from corner `first` to corner `last`, both included, and `remaining` counts those that it still holds |
+| `WITHDRAWAL name` | The same line, with the present counts |
+| `RESTORE name` | The same line, once that withdrawal's remaining holds are lifted and that's on disk |
 | `LAYOUT` | `OK volume=… brick=… border=… sample-bytes=…` |
-| `STATUS` | `OK bricks=… arrived=… unfinished=… deliveries=… stale=…`, where `unfinished` counts ready bricks that aren't done |
+| `STATUS` | `OK bricks=… arrived=… unfinished=… deliveries=… stale=… withdrawn=…`, where `arrived` leaves out withdrawn bricks, and `unfinished` counts ready ones that aren't done |
 
 A refusal is `ERR` and a word, and src/rejection.stet explains all but two. `ERR syntax` is for a
 line that's malformed or has a number out of range, and closes the connection. `ERR down` means that
 the store failed, as on a full disk, so the request may or may not have taken effect. It's safe to
 send any request again.
 
+### Withdrawing a region
+A brick is withdrawn while any withdrawal holds it. Every delivery that used it goes stale at once,
+and it counts as missing for `FETCH`, `NEXT` and `SUGGEST`, so the padded bricks that touch it aren't
+ready and their leases end. Uploading its next version ends every hold on it. `RESTORE` ends just
+that withdrawal's holds, and a brick that no other holds comes back as it was. Either way, each
+padded brick that becomes ready is offered at once under a new delivery id, even if it was done.
+
+A name is 1 to 32 ASCII letters, digits or hyphens. Case matters, and a name is never freed, so a
+repeat of a `WITHDRAW` or a `RESTORE` changes nothing and gets the present counts. The refusals are,
+in order, `ERR syntax` for a bad name or a `first` that's beyond `last` on any axis, `ERR outside`,
+`ERR size`, and `ERR conflict` for a name that has another box. An unused name gets `ERR unknown`.
+
 ## Limits
 A volume may have 1,048,576 samples along each axis, and 4,194,304 bricks. A brick may have 256
 samples along each axis and take 32 MiB, or 64 MiB with its border. A sample is 1 to 8 bytes.
-`SUGGEST` gives up to 10,000 bricks. A wait may last a day, and a lease a week.
+`SUGGEST` gives up to 10,000 bricks. A wait may last a day, and a lease a week. A withdrawal's box may
+have 20,000 bricks.
 
 On one test machine, an 8 GiB volume in 4 MiB bricks was uploaded at 110 MB/s and served at 40 padded
 bricks a second, in 180 MB of memory. In random order, uploads had slowed to about 45 MB/s by 20 GiB.
@@ -73,6 +90,9 @@ experimental.
   memory is short, an upload's connection can be reset with no reply, and it has to be sent again.
 - **Suggestions.** `SUGGEST` takes up to 2 s on the largest grid, and callers take turns, even those
   who have left. One who has waited a minute gets `ERR busy`, so ask for many bricks at a time.
+- **Withdrawals.** Each is one change, which uploads, `NEXT` and `DONE` wait for. The worst, a rod of
+  20,000 bricks that marks 180,018 deliveries, took 2.5 s and 150 MB, and 2 s to restore. Once a
+  folder has a withdrawal, a build from before they existed won't open it.
 - **Damage.** Samples that are damaged on disk get `ERR down`. Uploading the brick again doesn't
   repair them, so keep a backup (`stet deploy backup`).
 
@@ -82,20 +102,28 @@ a panic, but a change that panics saves nothing.
 
 **Proved of every change to the saved data,** whichever request makes it:
 - The layout is fixed once a brick has arrived, a brick is only ever replaced by its next version,
-  and a delivery only ever changes by going stale. These three are also checked as the server runs.
+  a delivery only ever changes by going stale, and a withdrawal keeps its name and its box for good.
+  These four are also checked as the server runs.
 - A brick's samples change only along with its version.
-- A delivery goes stale exactly when a brick that it used is replaced. So while it's current, the
-  samples that were sent for it are still the stored ones.
+- A delivery goes stale exactly when a brick that it used is replaced or withdrawn. So while it's
+  current, the samples that were sent for it are still the stored ones.
 - The stale list keeps its entries, at the same positions.
-- A ready brick that gets new samples is put on offer at once. Nothing else adds a brick to the
-  queue of unfinished ones, and one only leaves it if it has a current delivery.
+- A ready brick that gets new samples, or withdrawn ones back, is put on offer at once. Nothing else
+  adds a brick to the queue of unfinished ones. One leaves it when a brick that it uses is withdrawn,
+  and otherwise only if it has a current delivery.
+- A withdrawal gets its holds in the change that makes it, on just the bricks in its box that have
+  arrived, and never gains another. A brick's next version ends every hold on it. Otherwise a hold
+  only ends along with all the rest of its withdrawal's, in a change that ends no other's.
 
-The compiler also checks that only `DONE` calls the function that finishes a brick, and that only a
-checked upload reaches the one that writes samples. That wouldn't stop a second such function.
+The compiler also checks that only `DONE` calls the function that finishes a brick, that only a
+withdrawal calls the one that takes it out of the queue unfinished, and that only a checked upload
+reaches the one that writes samples. That wouldn't stop a second such function.
 
 **Proved of every saved state,** starting from an empty data folder:
 - Each brick that has arrived has all of its samples stored, and every brick that a delivery or a
   queued brick uses has arrived. So reading a delivery never looks for samples that aren't there.
+- A brick is withdrawn exactly while some withdrawal holds it, and no current delivery or queued
+  brick has a sample of one.
 - Each ready brick is in the queue or has a current delivery, and never has two current ones.
 - The stale list has each stale delivery once, and nothing else.
 
@@ -106,7 +134,8 @@ Nothing checks those at startup, so they're assumed of a folder that an earlier 
   matches its checksum. It's stored exactly when it's that brick's next version. A repeat or a
   refusal changes nothing.
 - A brick can be delivered exactly when every brick that it has a sample of has arrived, diagonals
-  included. Delivering it adds at most that one delivery, and changes nothing else.
+  included, and none is withdrawn. Delivering it adds at most that one delivery, and changes nothing
+  else.
 - A padded brick covers the brick and its border, and each of its bytes is the one that was uploaded
   for that place in the volume, in the order given above. The bytes that are read for a delivery are
   the ones that are sent, and none are read for a stale one.
@@ -116,14 +145,22 @@ Nothing checks those at startup, so they're assumed of a folder that an earlier 
 - `DONE` works exactly for a current delivery, and only takes its brick out of the queue.
 - A page of the stale list starts just after the position that's asked for, skips nothing, and is
   only short at the end of the list.
-- Suggested bricks are missing, none comes twice, and each has the right `unlocks`, most first. A
-  missing brick is only left out of a full list, in which each one unlocks at least as much.
-- `UPLOAD` and `DONE` are confirmed only after the store says that their change is saved.
+- Suggested bricks are missing or withdrawn, none comes twice, and each has the right `unlocks`, most
+  first. Such a brick is only left out of a full list, in which each one unlocks at least as much.
+- `WITHDRAW` works exactly when its box is inside the grid and within the limit, and its name is new
+  or has that box. A repeat or a refusal changes nothing.
+- `RESTORE` works exactly for a name that's in use. It ends all of that withdrawal's holds and no
+  other's, and offers just the bricks that become ready.
+- `UPLOAD`, `DONE`, `WITHDRAW` and `RESTORE` are confirmed only after the store says that their
+  change is saved.
 
 **Only tested,** mostly against a plain model and under simulated faults:
 - Parsing, the text of replies, and the other lookups. Also the rest of the code that passes
   requests to those functions, such as how `NEXT` waits, when it takes an offer back, and the
   retries when a read fails or a delivery goes stale before it's sent.
+- The count of a box's bricks, the counts in a withdrawal's reply and in `STATUS`, and which refusal
+  a bad request gets.
+- That a data folder from before withdrawals opens.
 - The order of tied suggestions, of the bricks that `NEXT` offers, and of the stale list.
 - Clients that act at the same time.
 - That what the store has saved survives a crash or a power failure, and what works on a full disk.
