@@ -1,7 +1,12 @@
 # Notes
 
 ## Open questions about the spec
-None.
+- Should `auto` take samples that a withdrawn brick has had before? The ticket says that it stands
+  for that brick's next version. But such an upload can't be told from a late retry, which would
+  bring back withdrawn images or undo a reimaging, against rules 4 and 10. So it's refused, with
+  `ERR withdrawn` for the brick's present samples and `ERR conflict` for an earlier version's. The
+  cost is that new images which match old ones byte for byte, as a blank brick's might, need a
+  number, and `SUGGEST` lists the brick until then.
 
 ## Rules that must always hold
 1. I'm never served a padded brick before every brick that it touches has arrived, diagonals
@@ -18,6 +23,10 @@ None.
 9. A withdrawal or a restoring happens whole or not at all, and once confirmed it survives a crash.
 10. No retry withdraws new images or brings back withdrawn ones, and restoring one withdrawal never
     lifts another's hold.
+11. An upload with `auto` never replaces a brick that has arrived and isn't withdrawn, and never
+    makes a delivery stale.
+12. When several senders use `auto` at once, each with different new images of one missing or
+    withdrawn brick, just one gets `OK`, and its samples are the ones stored.
 
 ## Other rules
 - A server holds one volume. Its layout can change until the first brick arrives, and after that a
@@ -27,6 +36,10 @@ None.
 - There's no sign-in. Anyone who can reach the port may do anything.
 - A new version of a brick is a replacement even if its samples are the same. The old samples aren't
   kept, and a delivery goes stale even if its own share of the brick is unchanged.
+- `auto` stands for version 1 of a brick that has never arrived, for the next version of a withdrawn
+  one that has never had those samples, and otherwise for the present version.
+- Samples are new to a brick unless they've been stored for it, with a number or with `auto`. Those
+  that were only refused are still new, and so are those that a build from before `auto` replaced.
 - Everyone who gets a padded brick gets the same delivery id, until that delivery goes stale.
 - The deliveries that one replacement or withdrawal marks join the `STALE` list together, in order
   of z, y and x.
