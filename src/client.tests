@@ -17,6 +17,14 @@ pub fn send(bytes: [u8], connection: Str = "client") -> Text {
 pub fn checksum(samples: [u8]) -> Text { codec.hex(sha256.sha256(samples)) }
 
 pub fn upload(brick: Str, samples: [u8], version: Int = 1, connection: Str = "client") -> Text {
+  send_upload(brick, samples, "{version}", connection)
+}
+
+pub fn upload_auto(brick: Str, samples: [u8], connection: Str = "client") -> Text {
+  send_upload(brick, samples, "auto", connection)
+}
+
+fn send_upload(brick: Str, samples: [u8], version: Str, connection: Str) -> Text {
   send(
     concat(["UPLOAD {brick} {version} {samples.size} {checksum(samples)}\n", samples]),
     connection,

@@ -3,7 +3,7 @@ import codec
 import ./deliveries { DeliveryId, Position }
 import ./geometry { Brick, Corners, Triple }
 import ./layout
-import ./state { Version }
+import ./state { Numbering, Version }
 import ./suggest
 import ./upload { Checksum }
 import ./withdrawals { Name }
@@ -13,7 +13,7 @@ type WaitSeconds = Int where 0 <= it <= 24 * 60 * 60
 type LeaseSeconds = Int where 1 <= it <= 7 * 24 * 60 * 60
 
 // The line is followed by `size` bytes of samples.
-pub data UploadHeader { brick: Brick, version: Version, size: BodySize, checksum: Checksum }
+pub data UploadHeader { brick: Brick, numbering: Numbering, size: BodySize, checksum: Checksum }
 
 pub type Request =
   | upload(UploadHeader)
@@ -38,7 +38,7 @@ pub fn parse(line: [u8]) -> Request? {
   match (try line.utf8()).words().list() {
     ["UPLOAD", brick, version, size, checksum] => :upload(UploadHeader {
       brick: try parse_brick(brick),
-      version: try Version.of(try parse_number(version)),
+      numbering: try parse_numbering(version),
       size: try BodySize.of(try parse_number(size)),
       checksum: try parse_checksum(checksum),
     })
@@ -62,6 +62,10 @@ pub fn parse(line: [u8]) -> Request? {
 }
 
 fn parse_number(text: Str) -> Int? { Int.of(try text.parse_digits(10)) }
+
+fn parse_numbering(text: Str) -> Numbering? {
+  if text == "auto" { :auto } else { :given(try Version.of(try parse_number(text))) }
+}
 
 fn parse_id(text: Str) -> DeliveryId? { DeliveryId.of(try parse_number(text)) }
 

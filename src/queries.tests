@@ -6,7 +6,7 @@ test "a long stale list comes in pages" {
   var state = State()
   brick = Brick { x: 0, y: 0, z: 0 }
   for version in 1..=1_002 {
-    state.accept(upload.verify(state.layout, brick, "a", sha256.sha256("a")), version)
+    state.accept(upload.verify(state.layout, brick, "a", sha256.sha256("a")), :given(version))
     expect state.deliver(brick) == version
   }
 

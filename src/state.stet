@@ -16,12 +16,20 @@ import ./work { WorkQueue }
 // A brick's first version is 1, and each reimaging adds 1.
 pub type Version = Int where it >= 1
 
+// An upload gives its version, or leaves that to the server.
+pub type Numbering = given(Version) | auto
+
 // What's known of a brick that has arrived.
 pub data Arrival { version: Version, checksum: Checksum }
+
+// A row whose key says everything.
+data Mark {}
 
 pub type State {
   pub readonly layout: Layout = Layout {},
   pub readonly arrivals: store.Table<Brick, Arrival> = store.Table(),
+  // The checksums of each brick's earlier versions, by which a late retry is known.
+  replaced: store.Table<(Brick, Checksum), Mark> = store.Table(),
   samples: Samples = Samples(),
   pub readonly deliveries: Deliveries = Deliveries(),
   pub readonly work: WorkQueue = WorkQueue(),
@@ -87,12 +95,19 @@ pub fn State.set_layout(edit self, layout: Layout) -> Bool {
 
 // Stores a brick, or replaces it with its next version. A repeat of the current version changes
 // nothing and an older one is refused, so a retry is safe however late it comes.
-pub fn State.accept(edit self, upload: Upload, version: Version) {
+pub fn State.accept(edit self, upload: Upload, numbering: Numbering) {
   spec stored_version = (old @arrivals).row(upload.brick)?.version else 0
+  spec was_withdrawn = (old @withdrawals).is_withdrawn(upload.brick)
+  spec had_samples = (old self).has_had(upload.brick, upload.checksum)
+  spec version = match numbering {
+    :given(number) => Int(number)
+    :auto if stored_version == 0 or (was_withdrawn and not had_samples) => stored_version + 1
+    :auto => stored_version
+  }
+
   spec is_repeat = (old @arrivals).row(upload.brick)
     == Arrival { version, checksum: upload.checksum }
   spec is_replacement = stored_version > 0 and version == stored_version + 1
-  spec was_withdrawn = (old @withdrawals).is_withdrawn(upload.brick)
 
   claim succeeds == ((is_repeat and not was_withdrawn) or version == stored_version + 1)
   claim if is_repeat or fails { identical(self, old self) }
@@ -143,24 +158,42 @@ pub fn State.accept(edit self, upload: Upload, version: Version) {
   claim if (old self).is_valid() { @is_valid() }
 
   brick = upload.brick
-  arrival = Arrival { version, checksum: upload.checksum }
+  arrival = Arrival { version: @version_of(upload, numbering), checksum: upload.checksum }
   stored = @arrivals.get(brick)
   if stored == arrival {
     if @withdrawals.is_withdrawn(brick) { fail Rejection.withdrawn }
     return
   }
 
-  if version - 1 != (stored?.version else 0) { fail Rejection.conflict }
+  if arrival.version - 1 != (stored?.version else 0) { fail Rejection.conflict }
 
   @arrivals.put(brick, arrival)
   @samples.write(@layout, brick, upload.samples)
   @withdrawals.end_holds(brick)
 
   users = @layout.neighborhood(brick).bricks()
-  if stored is not none { @deliveries.mark_stale(users) }
+  if stored is some(earlier) {
+    @replaced.put((brick, earlier.checksum), Mark {})
+    @deliveries.mark_stale(users)
+  }
 
   // Any of these that's ready has either just become so, or has new samples to analyze.
   @release_ready(users)
+}
+
+// Samples that a withdrawn brick has had before may be a late retry, so they get no new version.
+fn State.version_of(self, upload: Upload, numbering: Numbering) -> Version {
+  if numbering is :given(version) { return version }
+
+  brick = upload.brick
+  stored = @arrivals.get(brick) else return 1
+  is_reimaging = @withdrawals.is_withdrawn(brick) and not @has_had(brick, upload.checksum)
+  if is_reimaging { stored.version + 1 } else { stored.version }
+}
+
+// Whether any version of the brick, including its present one, had samples with this checksum.
+fn State.has_had(self, brick: Brick, checksum: Checksum) -> Bool {
+  @arrivals.get(brick)?.checksum == checksum or @replaced.has((brick, checksum))
 }
 
 // Offers each of these padded bricks that's ready.

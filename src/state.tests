@@ -5,7 +5,7 @@ import ./upload
 const origin = Brick { x: 0, y: 0, z: 0 }
 
 fn State.image(edit self, version: Version) {
-  @accept(upload.verify(@layout, origin, "a", sha256.sha256("a")), version)
+  @accept(upload.verify(@layout, origin, "a", sha256.sha256("a")), :given(version))
 }
 
 // Returns whether the rules allow this edit, to a volume whose one brick has been delivered,

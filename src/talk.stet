@@ -85,15 +85,15 @@ fn receive_brick(edit connection: listener.Connection, header: UploadHeader) {
     saved_state.Database.change returned _ and State.accept returned _
   }
 
-  claim before State.accept(_, accepted, version) {
+  claim before State.accept(_, accepted, numbering) {
     accepted.brick == header.brick
       and accepted.checksum == header.checksum
-      and version == header.version
+      and numbering == header.numbering
   }
 
   samples = connection.read_exact(header.size)
   verified = upload.verify(database.state().layout, header.brick, samples, header.checksum)
-  database.change(rules.no_caller(), (state, _) => state.accept(verified, header.version))
+  database.change(rules.no_caller(), (state, _) => state.accept(verified, header.numbering))
   connection.send("OK\n")
 }
 

@@ -1,0 +1,155 @@
+// These tests send uploads with `auto` to the real main, on a simulated network, disk and clock.
+import tasks
+import server/scenarios { checkpoint, close, kill, start, wait, write_bytes }
+import ./client { checksum, flags, next, send, upload, upload_auto }
+import ./main
+
+with scenarios
+
+fn row_flags() -> List<Text> { flags("12,1,1", "4,1,1", "1,0,0") }
+
+fn with_row(scenario: fn()) { scenarios.run(main.main, settings: row_flags(), scenario) }
+
+fn kill_and_restart() {
+  kill()
+  close("client")
+  start(row_flags())
+}
+
+fn withdraw(name: Str, brick: Str) {
+  expect send("WITHDRAW {name} {brick} {brick}\n") == "OK {brick} {brick} covered=1 remaining=1"
+}
+
+fn expect_brick(brick: Str, version: Int, samples: Str) {
+  expect send("BRICK {brick}\n") == "OK {version} {checksum(samples)}"
+}
+
+// The reply that delivers a brick of the row.
+fn delivery(id: Int, x: Int, samples: Str) -> Text {
+  region = "{max(4 * x - 1, 0)},0,0 {samples.size},1,1"
+  "OK {id} {x},0,0 {region} {samples.size} {checksum(samples)}\n{samples}"
+}
+
+// ## One session, in stages
+
+fn send_missing_bricks() {
+  expect upload_auto("0,0,0", "abcd") == "OK"
+  expect upload_auto("1,0,0", "efgh") == "OK"
+  expect upload("2,0,0", "ijkl", version: 1) == "OK"
+  expect_brick("1,0,0", 1, "efgh")
+  for x, samples in ["abcde", "defghi", "hijkl"] {
+    expect send("NEXT 0 600\n") == delivery(x + 1, x, samples)
+  }
+}
+
+fn send_bricks_that_have_arrived() {
+  expect upload_auto("1,0,0", "efgh") == "OK"
+  expect upload("1,0,0", "efgh", version: 1) == "OK"
+  expect upload_auto("2,0,0", "ijkl") == "OK"
+  expect upload_auto("1,0,0", "wxyz") == "ERR conflict"
+  for x, samples in ["abcd", "efgh", "ijkl"] { expect_brick("{x},0,0", 1, samples) }
+
+  expect next(0, 600) == "NONE"
+  expect send("STATUS\n") == "OK bricks=3 arrived=3 unfinished=3 deliveries=3 stale=0 withdrawn=0"
+}
+
+fn send_bad_images_of_a_withdrawn_brick() {
+  for name in ["fold", "blur"] { withdraw(name, "2,0,0") }
+
+  expect upload_auto("2,0,0", "IJK") == "ERR size"
+  expect send("UPLOAD 2,0,0 auto 4 {checksum("MNOP")}\nIJKL") == "ERR checksum"
+  expect upload_auto("3,0,0", "IJKL") == "ERR outside"
+  expect send("BRICK 2,0,0\n") == "WITHDRAWN 1"
+}
+
+fn reimage_for_a_waiting_caller() {
+  since = checkpoint()
+  (offer, _) = tasks.all(
+    () => send("NEXT 30 600\n", "analyst"),
+    () => {
+      wait(2200ms)
+      expect upload_auto("2,0,0", "IJKL") == "OK"
+    },
+  )
+  expect offer == delivery(4, 1, "defghI")
+  expect checkpoint().at - since.at < 2500
+  for name in ["fold", "blur"] { expect send("WITHDRAWAL {name}\n").ends_with(" remaining=0") }
+
+  expect send("STATUS\n") == "OK bricks=3 arrived=3 unfinished=3 deliveries=4 stale=2 withdrawn=0"
+}
+
+fn mix_numbers_and_auto() {
+  kill_and_restart()
+  expect_brick("2,0,0", 2, "IJKL")
+  expect upload("2,0,0", "MNOP", version: 3) == "OK"
+  withdraw("tear", "2,0,0")
+  expect upload_auto("2,0,0", "QRST") == "OK"
+  expect_brick("2,0,0", 4, "QRST")
+  expect send("FETCH 2,0,0\n") == delivery(5, 2, "hQRST")
+  expect send("DELIVERY 1\n") == "OK 0,0,0 current"
+}
+
+fn send_other_words() {
+  for word in ["AUTO", "next", "0", "Auto", "auto1"] {
+    reply = write_bytes(word, "UPLOAD 0,0,0 {word} 4 {checksum("abcd")}\nabcd", 1s)
+    expect reply.bytes() == "ERR syntax\n" and reply.is_closed()
+  }
+}
+
+test "the server numbers missing and withdrawn bricks, and replaces no others" {
+  with_row(() => {
+    send_missing_bricks()
+    send_bricks_that_have_arrived()
+    send_bad_images_of_a_withdrawn_brick()
+    reimage_for_a_waiting_caller()
+    mix_numbers_and_auto()
+    send_other_words()
+  })
+}
+
+// ## Late retries
+
+test "a retry doesn't bring back withdrawn images, though their next number does" {
+  with_row(() => {
+    send_missing_bricks()
+    withdraw("fold", "0,0,0")
+    expect upload_auto("0,0,0", "abcd") == "ERR withdrawn"
+    expect send("BRICK 0,0,0\n") == "WITHDRAWN 1"
+    expect next(0, 600) == "NONE"
+
+    expect upload("0,0,0", "abcd", version: 2) == "OK"
+    expect upload_auto("0,0,0", "abcd") == "OK"
+    expect_brick("0,0,0", 2, "abcd")
+  })
+}
+
+test "a retry doesn't bring back any earlier version, however that was sent or replaced" {
+  with_row(() => {
+    expect upload_auto("0,0,0", "abcd") == "OK"
+    withdraw("fold", "0,0,0")
+    expect upload_auto("0,0,0", "ABCD") == "OK"
+    expect upload("0,0,0", "wxyz", version: 3) == "OK"
+    expect upload("0,0,0", "WXYZ", version: 4) == "OK"
+
+    earlier = each("abcd", "ABCD", "wxyz")
+    expect upload_auto("0,0,0", earlier) == "ERR conflict"
+    withdraw("blur", "0,0,0")
+    kill_and_restart()
+    expect upload_auto("0,0,0", earlier) == "ERR conflict"
+    expect send("BRICK 0,0,0\n") == "WITHDRAWN 4"
+    expect upload("0,0,0", earlier, version: 5) == "OK"
+  })
+}
+
+test "samples are new to a brick if they were only refused, or only another brick has had them" {
+  with_row(() => {
+    send_missing_bricks()
+    expect upload("1,0,0", "EFGH", version: 2) == "OK"
+    expect upload_auto("0,0,0", "ABCD") == "ERR conflict"
+    withdraw("fold", "0,0,0")
+
+    samples = each("ABCD", "efgh", "EFGH")
+    expect upload_auto("0,0,0", samples) == "OK"
+    expect_brick("0,0,0", 2, samples)
+  })
+}
