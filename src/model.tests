@@ -2,7 +2,7 @@
 // the whole volume and works everything out from single samples.
 import random
 import server/scenarios { move_clock, power_loss, set_disk_fault, start, write_bytes }
-import ./client { checksum, flags, send, upload }
+import ./client { checksum, flags, send, upload, upload_auto }
 import ./main
 import ./specimen { Point, Specimen }
 
@@ -17,8 +17,9 @@ data Pulled { first: Point, last: Point, covered: Int, held: List<Point> }
 type Model {
   whole: Specimen,
   versions: Map<Point, Int> = Map(),
+  images: Map<Point, List<List<u8>>> = Map(),  // The samples of each version, from the first.
   served: List<Served> = [],  // The delivery with id 1 is first.
-  leases: List<Lease> = [],   // Each brick's latest, in the order that they were taken.
+  leases: List<Lease> = [],  // Each brick's latest, in the order that they were taken.
   finished: Set<Point> = Set(),
   stale_list: List<Text> = [],  // The lines that a caller who follows it has been sent.
   withdrawals: Map<Text, Pulled> = Map(),
@@ -43,9 +44,29 @@ fn Model.lacks(self, padded: Point) -> List<Point> {
 fn Model.upload(edit self, brick: Point) {
   if @versions.has(brick) { @whole.reimage(brick) }
   version = (@versions.get(brick) else 0) + 1
-  @versions[brick] = version
   expect upload(show(brick), @whole.brick_bytes(brick), version) == "OK"
+  @add_version(brick)
+}
 
+// Sends samples that the brick has never had, and leaves their version to the server.
+fn Model.upload_auto(edit self, brick: Point) {
+  var reimaged = copy @whole
+  reimaged.reimage(brick)
+  reply = upload_auto(show(brick), reimaged.brick_bytes(brick))
+  if not @is_missing(brick) {
+    expect reply == "ERR conflict"
+    return
+  }
+
+  expect reply == "OK"
+  expect send("STALE {@stale_list.size}\n") == "OK 0"
+  @whole = reimaged
+  @add_version(brick)
+}
+
+fn Model.add_version(edit self, brick: Point) {
+  @versions.increment(brick)
+  @images.get_or_insert(brick, []).push(@whole.brick_bytes(brick))
   for _, edit pulled in @withdrawals { pulled.held.retain(held => held != brick) }
 
   @void_work_on([brick])
@@ -76,6 +97,16 @@ fn Model.retry(self, brick: Point) {
   version = @versions.get(brick) else return
   expect upload(show(brick), @whole.brick_bytes(brick), version)
     == if @is_withdrawn(brick) { "ERR withdrawn" } else { "OK" }
+}
+
+// Sends every version that the brick has had again, with `auto`. None of them changes anything.
+fn Model.retry_auto(self, brick: Point) {
+  images = @images.get(brick) else return
+  repeat_reply = if @is_withdrawn(brick) { "ERR withdrawn" } else { "OK" }
+  for samples in images {
+    expect upload_auto(show(brick), samples)
+      == if samples == @whole.brick_bytes(brick) { repeat_reply } else { "ERR conflict" }
+  }
 }
 
 fn Model.progress(self, name: Str) -> Text {
@@ -253,7 +284,9 @@ type Hours = Int where 1 <= it <= 3
 // A u8 picks among the bricks, the deliveries or the withdrawals.
 type Action =
   | upload(u8)
+  | upload_auto(u8)
   | retry(u8)
+  | retry_auto(u8)
   | fetch(u8)
   | next(lease: Hours)
   | done(u8)
@@ -285,7 +318,9 @@ fn play(shape: Shape, seed: u8, head_start: u8, actions: [Action]) {
     for action in actions {
       match action {
         :upload(n) => model.upload(bricks[n % bricks.size])
+        :upload_auto(n) => model.upload_auto(bricks[n % bricks.size])
         :retry(n) => model.retry(bricks[n % bricks.size])
+        :retry_auto(n) => model.retry_auto(bricks[n % bricks.size])
         :fetch(n) => model.fetch(bricks[n % bricks.size])
         :next(lease) => _ = model.next(lease)
         :done(n) => model.done(n % (model.served.size + 1))
@@ -350,4 +385,17 @@ test "the server agrees with the model through many overlapping withdrawals" {
   }
 
   play(each(Shape.all), 7, each(4, 200), actions)
+}
+
+test "the server agrees with the model when numbers, auto and retries are mixed on a few bricks" {
+  var actions = List<Action>(), rng = random.new(5)
+  for n in 0..16 {
+    brick = u8(rng.below(3))
+    actions.extend([:upload_auto(brick), :next(3), :fetch(brick), :upload(u8(rng.below(3)))])
+    actions.extend([:withdraw(u8(n), brick, u8(rng.below(3))), :retry_auto(brick)])
+    if n % 4 == 3 { actions.extend([:power_loss, :restore(u8(n))]) }
+    actions.extend([:upload_auto(u8(rng.below(3))), :retry_auto(brick)])
+  }
+
+  play(each(Shape.all), 7, each(0, 200), actions)
 }
