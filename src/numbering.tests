@@ -1,6 +1,8 @@
 // These tests send uploads with `auto` to the real main, on a simulated network, disk and clock.
 import tasks
-import server/scenarios { checkpoint, close, kill, start, wait, write_bytes }
+import server/scenarios {
+  checkpoint, close, kill, power_loss, set_disk_fault, start, wait, write_bytes,
+}
 import ./client { checksum, flags, next, send, upload, upload_auto }
 import ./main
 
@@ -151,5 +153,82 @@ test "samples are new to a brick if they were only refused, or only another bric
     samples = each("ABCD", "efgh", "EFGH")
     expect upload_auto("0,0,0", samples) == "OK"
     expect_brick("0,0,0", 2, samples)
+  })
+}
+
+// ## Callers who act at the same time
+
+// Eight senders each send different new images of one brick.
+fn race_for_version(version: Int) {
+  images = List.filled_by(8, i => "v{version}-{i}")
+  replies = tasks.map(images, image => upload_auto("0,0,0", image, connection: image))
+  expect replies.sorted() == List.filled(7, Text("ERR conflict")) + ["OK"]
+  expect_brick("0,0,0", version, images[replies.find("OK") else panic("one was accepted")])
+}
+
+test "when eight senders image a missing or a withdrawn brick at once, only one succeeds" {
+  with_row(() => {
+    // On a slow disk, the others all come while the first is still being saved.
+    if each(false, true) { set_disk_fault(:slow(200ms)) }
+    simulate(only: [], () => {
+      race_for_version(1)
+      withdraw("fold", "0,0,0")
+      race_for_version(2)
+    })
+  })
+}
+
+test "new images that race a restoring don't replace the restored brick" {
+  with_row(() => {
+    send_missing_bricks()
+    withdraw("fold", "0,0,0")
+    (reply, fetched) = simulate(
+      only: [],
+      () => tasks.all(
+        () => upload_auto("0,0,0", "ABCD", "microscope"),
+        () => {
+          expect send("RESTORE fold\n").ends_with(" remaining=0")
+          send("FETCH 0,0,0\n")
+        },
+      ),
+    )
+
+    expect (reply == "OK" and fetched == delivery(4, 0, "ABCDe"))
+      or (reply == "ERR conflict" and fetched == delivery(4, 0, "abcde"))
+    expect send("DELIVERY 4\n") == "OK 0,0,0 current"
+  })
+}
+
+test "a retry that races a withdrawal leaves the brick withdrawn" {
+  with_row(() => {
+    send_missing_bricks()
+    (reply, _) = simulate(only: [], () => {
+      tasks.all(() => upload_auto("0,0,0", "abcd", "microscope"), () => withdraw("fold", "0,0,0"))
+    })
+
+    expect reply is "OK" | "ERR withdrawn"
+    expect send("BRICK 0,0,0\n") == "WITHDRAWN 1"
+  })
+}
+
+// ## Faults
+
+test "whatever fails, a confirmed reimaging is kept, and its retries add no further version" {
+  with_row(() => {
+    expect upload_auto("0,0,0", "abcd") == "OK"
+    withdraw("fold", "0,0,0")
+    close("client")
+    replies = simulate(() => tasks.map_index(2, i => upload_auto("0,0,0", "ABCD", "try-{i}")))
+    wait(1m)  // An upload whose connection was lost may still be on its way to the disk.
+    power_loss()
+    start(row_flags())
+    if replies.has("OK") or send("BRICK 0,0,0\n") != "WITHDRAWN 1" {
+      expect_brick("0,0,0", 2, "ABCD")
+    }
+
+    expect upload_auto("0,0,0", "ABCD") == "OK"
+    withdraw("blur", "0,0,0")
+    expect upload_auto("0,0,0", "abcd") == "ERR conflict"
+    expect send("BRICK 0,0,0\n") == "WITHDRAWN 2"
   })
 }
