@@ -58,9 +58,12 @@ class Client:
         self.socket.sendall(line.encode() + b"\n" + body)
         return self.replies.readline().decode().split()
 
-    def upload(self, brick, samples, version=1):
+    def try_upload(self, brick, samples, version):
         checksum = hashlib.sha256(samples).hexdigest()
-        reply = self.ask(f"UPLOAD {show(brick)} {version} {len(samples)} {checksum}", samples)
+        return self.ask(f"UPLOAD {show(brick)} {version} {len(samples)} {checksum}", samples)
+
+    def upload(self, brick, samples, version=1):
+        reply = self.try_upload(brick, samples, version)
         assert reply == ["OK"], reply
 
     def listing(self, line):
@@ -147,6 +150,18 @@ def largest_bricks():
         list(pool.map(lambda brick: Client().upload(brick, volume.cut(brick)), volume.bricks))
         deliveries = pool.map(lambda _: Client().receive("FETCH 1,1,1", volume), range(4))
         assert list(deliveries) == [("1", (1, 1, 1))] * 4
+
+
+def largest_bricks_race_with_auto():
+    with server("race", (256, 256, 256), (256, 256, 256), (0, 0, 0)), ThreadPoolExecutor(4) as pool:
+        client, brick = Client(), (0, 0, 0)
+        for version in "1", "2":
+            images = [Volume((256, 256, 256), (256, 256, 256), (0, 0, 0)) for _ in range(4)]
+            replies = list(pool.map(lambda it: Client().try_upload(brick, it.data, "auto"), images))
+            assert sorted(replies) == [["ERR", "conflict"]] * 3 + [["OK"]], replies
+            assert client.receive("FETCH 0,0,0", images[replies.index(["OK"])]) == (version, brick)
+            assert client.ask(f"WITHDRAW v{version} 0,0,0 0,0,0")[-1] == "remaining=1"
+            assert client.ask("BRICK 0,0,0") == ["WITHDRAWN", version]
 
 
 def largest_grid():
@@ -247,9 +262,24 @@ def folder_from_before_withdrawals():
     assert subprocess.run(other_layout, timeout=60).returncode == 2
 
 
+def folder_from_before_auto():
+    """The build at b3f3f8e wrote this folder, whose one brick is withdrawn at version 2."""
+    shutil.unpack_archive(f"{os.path.dirname(__file__)}/data/before-auto.tar.gz", "numbered")
+    with server("numbered", (4, 1, 1), (4, 1, 1), (1, 0, 0)):
+        client, brick = Client(), (0, 0, 0)
+        assert client.ask("BRICK 0,0,0") == ["WITHDRAWN", "2"]
+        assert client.try_upload(brick, b"ABCDEFGH", "auto") == ["ERR", "withdrawn"]
+        client.upload(brick, b"IJKLMNOP", "auto")
+        assert client.ask("BRICK 0,0,0") == ["OK", "3", hashlib.sha256(b"IJKLMNOP").hexdigest()]
+
+        assert client.ask("WITHDRAW blur 0,0,0 0,0,0")[-1] == "remaining=1"
+        assert client.try_upload(brick, b"ABCDEFGH", "auto") == ["ERR", "conflict"]
+
+
 if __name__ == "__main__":
     for check in (crowd_then_kill_then_reimage, largest_bricks, largest_grid, too_many_connections,
-                  largest_withdrawal_with_kills, folder_from_before_withdrawals):
+                  largest_withdrawal_with_kills, largest_bricks_race_with_auto,
+                  folder_from_before_withdrawals, folder_from_before_auto):
         start = time.monotonic()
         check()
         print(f"{check.__name__}: {time.monotonic() - start:.1f} s")
