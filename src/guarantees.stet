@@ -6,6 +6,7 @@ part of state
 
 pub spec fn State.is_valid(self) -> Bool {
   @arrivals_have_samples()
+    and @remembered_bricks_have_arrived()
     and @deliveries.is_valid()
     and @withdrawals.is_valid()
     and @withdrawn_bricks_have_arrived()
@@ -24,6 +25,12 @@ spec fn State.can_deliver(self, brick: Brick) -> Bool {
 spec fn State.arrivals_have_samples(self) -> Bool {
   every brick: Brick {
     if @arrivals.row(brick) is not none { @samples.has(@layout, brick) }
+  }
+}
+
+spec fn State.remembered_bricks_have_arrived(self) -> Bool {
+  every brick: Brick, checksum: Checksum {
+    if @has_had(brick, checksum) { @arrivals.row(brick) is not none }
   }
 }
 
@@ -184,6 +191,14 @@ spec fn State.holds_precisely(self, before: State) -> Bool {
 spec fn State.samples_change_only_by_upload(self, before: State) -> Bool {
   every brick: Brick {
     @has_new_version(before, brick) or @samples.same_at(before.samples, brick)
+  }
+}
+
+// A brick's checksum is remembered for good once it's stored, and no other is ever added.
+spec fn State.remembers_precisely(self, before: State) -> Bool {
+  every brick: Brick, checksum: Checksum {
+    @has_had(brick, checksum)
+      == (before.has_had(brick, checksum) or @arrivals.row(brick)?.checksum == checksum)
   }
 }
 

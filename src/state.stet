@@ -73,6 +73,7 @@ pub State is saved_state.Stored {
     if not tx.skips_proof {
       proved require if before.is_valid() { after.is_valid() }
       proved require after.samples_change_only_by_upload(before)
+      proved require after.remembers_precisely(before)
       proved require after.marks_precisely(before)
       proved require after.deliveries.keeps_stale_list(before.deliveries)
       proved require after.queues_precisely(before)
@@ -155,6 +156,20 @@ pub fn State.accept(edit self, upload: Upload, numbering: Numbering) {
     }
   }
 
+  // With `auto`, the first new images of a missing or withdrawn brick win, and no others can
+  // replace them. It makes no delivery stale, and a retry changes nothing, however late it comes.
+  spec is_auto = numbering is :auto
+  spec was_usable = (old self).is_usable(upload.brick)
+  claim if is_auto and not was_usable and not had_samples { succeeds and @is_usable(upload.brick) }
+  claim if is_auto and was_usable { identical(self, old self) }
+  claim if is_auto and had_samples and (old self).is_valid() { identical(self, old self) }
+  claim every id: Int {
+    if is_auto and (old self).is_valid() and (old @deliveries).is_current(id) {
+      @deliveries.is_current(id)
+    }
+  }
+
+  claim @remembers_precisely(old self)
   claim if (old self).is_valid() { @is_valid() }
 
   brick = upload.brick
