@@ -40,7 +40,7 @@ the volume ends inside it. A checksum is the SHA-256 of the samples, in hex.
 
 | Request | Reply |
 |-|-|
-| `UPLOAD brick version bytes checksum`, then the samples | `OK` once it's on disk. The version is 1 at first, and one more for each reimaging. A repeat changes nothing, and gets `ERR withdrawn` if the brick is withdrawn |
+| `UPLOAD brick version bytes checksum`, then the samples | `OK` once it's on disk. The version is 1 at first, and one more for each reimaging, or `auto` (see below). A repeat changes nothing, and gets `ERR withdrawn` if the brick is withdrawn |
 | `SUGGEST count` | `OK n`, then n lines of `brick unlocks`, best first. `unlocks` counts the padded bricks that wait for that brick alone |
 | `FETCH brick` | A delivery: `OK id brick origin size bytes checksum`, then the samples. `origin` and `size` give the padded region, which is cut off at the volume's edges |
 | `NEXT wait lease` | A delivery of a ready brick that's not done or leased, or `NONE` after `wait` seconds. The brick is offered again after `lease` seconds |
@@ -58,6 +58,20 @@ A refusal is `ERR` and a word, and src/rejection.stet explains all but two. `ERR
 line that's malformed or has a number out of range, and closes the connection. `ERR down` means that
 the store failed, as on a full disk, so the request may or may not have taken effect. It's safe to
 send any request again.
+
+### Letting the server number an upload
+An upload may give `auto`, in lower case, in place of its version, so a sender can work through
+`SUGGEST` with no record of versions. `ERR outside`, `ERR size` and `ERR checksum` come first, and then:
+
+| The brick | New samples | Its present samples | An earlier version's |
+|-|-|-|-|
+| has never arrived | `OK`, as version 1 | | |
+| is withdrawn | `OK`, as its next version | `ERR withdrawn` | `ERR conflict` |
+| has arrived, and isn't withdrawn | `ERR conflict` | `OK`, and nothing changes | `ERR conflict` |
+
+A withdrawn brick refuses samples that it has had before, since they may be a late retry of the bad
+images. To store them anyway, or to replace a brick that isn't withdrawn, give the next version's
+number. Numbers and `auto` may be mixed freely on one brick.
 
 ### Withdrawing a region
 A brick is withdrawn while any withdrawal holds it. Every delivery that used it goes stale at once,
@@ -93,6 +107,8 @@ experimental.
 - **Withdrawals.** Each is one change, which uploads, `NEXT` and `DONE` wait for. The worst, a rod of
   20,000 bricks that marks 180,018 deliveries, took 2.5 s and 150 MB, and 2 s to restore. Once a
   folder has a withdrawal, a build from before they existed won't open it.
+- **Replacements.** The checksum of each replaced version is kept for good, in about 60 bytes of
+  memory. Once a folder has one, a build from before `auto` won't open it.
 - **Damage.** Samples that are damaged on disk get `ERR down`. Uploading the brick again doesn't
   repair them, so keep a backup (`stet deploy backup`).
 
@@ -105,6 +121,7 @@ a panic, but a change that panics saves nothing.
   a delivery only ever changes by going stale, and a withdrawal keeps its name and its box for good.
   These four are also checked as the server runs.
 - A brick's samples change only along with its version.
+- Each checksum that's stored for a brick is remembered for good, and no other is.
 - A delivery goes stale exactly when a brick that it used is replaced or withdrawn. So while it's
   current, the samples that were sent for it are still the stored ones.
 - The stale list keeps its entries, at the same positions.
@@ -133,6 +150,9 @@ Nothing checks those at startup, so they're assumed of a folder that an earlier 
 - An upload passes its check exactly when it's a brick of this volume, of the right size, that
   matches its checksum. It's stored exactly when it's that brick's next version. A repeat or a
   refusal changes nothing.
+- An upload with `auto` is stored exactly when its brick has never arrived, or is withdrawn and has
+  no such checksum remembered. The brick is then not withdrawn, and no `auto` upload changes such a
+  brick, so of several senders only the first is stored. `auto` never makes a delivery stale.
 - A brick can be delivered exactly when every brick that it has a sample of has arrived, diagonals
   included, and none is withdrawn. Delivering it adds at most that one delivery, and changes nothing
   else.
@@ -160,7 +180,7 @@ Nothing checks those at startup, so they're assumed of a folder that an earlier 
   retries when a read fails or a delivery goes stale before it's sent.
 - The count of a box's bricks, the counts in a withdrawal's reply and in `STATUS`, and which refusal
   a bad request gets.
-- That a data folder from before withdrawals opens.
+- That a data folder from before withdrawals, or from before `auto`, opens.
 - The order of tied suggestions, of the bricks that `NEXT` offers, and of the stale list.
 - Clients that act at the same time.
 - That what the store has saved survives a crash or a power failure, and what works on a full disk.
