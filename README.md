@@ -116,25 +116,29 @@ experimental.
 The proofs take the store's word for what it does, and cover calls that return. They don't rule out
 a panic, but a change that panics saves nothing.
 
+Below, a brick is *ready* when it and every neighbor that it touches have arrived and none is
+withdrawn. The *queue* has the ready bricks that aren't done, and `NEXT` offers from it. A delivery
+is *current* until it goes stale.
+
 **Proved of every change to the saved data,** whichever request makes it:
 - The layout is fixed once a brick has arrived, a brick is only ever replaced by its next version,
   a delivery only ever changes by going stale, and a withdrawal keeps its name and its box for good.
   These four are also checked as the server runs.
 - A brick's samples change only along with its version.
-- Each checksum that's stored for a brick is remembered for good, and no other is.
+- A brick remembers the checksum of each version that's stored for it, for good, and no others.
 - A delivery goes stale exactly when a brick that it used is replaced or withdrawn. So while it's
   current, the samples that were sent for it are still the stored ones.
 - The stale list keeps its entries, at the same positions.
 - A ready brick that gets new samples, or withdrawn ones back, is put on offer at once. Nothing else
-  adds a brick to the queue of unfinished ones. One leaves it when a brick that it uses is withdrawn,
-  and otherwise only if it has a current delivery.
+  adds a brick to the queue. A brick leaves the queue when one that it uses is withdrawn, and
+  otherwise only if it has a current delivery.
 - A withdrawal gets its holds in the change that makes it, on just the bricks in its box that have
-  arrived, and never gains another. A brick's next version ends every hold on it. Otherwise a hold
-  only ends along with all the rest of its withdrawal's, in a change that ends no other's.
+  arrived, and never gains another. A brick's next version ends every hold on it. Otherwise holds
+  only end as in a `RESTORE`: all of one withdrawal's at once, and no other's.
 
 The compiler also checks that only `DONE` calls the function that finishes a brick, that only a
 withdrawal calls the one that takes it out of the queue unfinished, and that only a checked upload
-reaches the one that writes samples. That wouldn't stop a second such function.
+reaches the one that writes samples. It wouldn't notice another function that did the same job.
 
 **Proved of every saved state,** starting from an empty data folder:
 - Each brick that has arrived has all of its samples stored, and every brick that a delivery or a
@@ -144,21 +148,25 @@ reaches the one that writes samples. That wouldn't stop a second such function.
 - Each ready brick is in the queue or has a current delivery, and never has two current ones.
 - The stale list has each stale delivery once, and nothing else.
 
-Nothing checks those at startup, so they're assumed of a folder that an earlier build wrote.
+Nothing checks those at startup, so they're assumed of a folder that an earlier build wrote. Several
+of the other proofs rely on them.
 
 **Proved of the functions that answer the requests:**
 - An upload passes its check exactly when it's a brick of this volume, of the right size, that
-  matches its checksum. It's stored exactly when it's that brick's next version. A repeat or a
-  refusal changes nothing.
-- An upload with `auto` is stored exactly when its brick has never arrived, or is withdrawn and has
-  no such checksum remembered. The brick is then not withdrawn, and no `auto` upload changes such a
-  brick, so of several senders only the first is stored. `auto` never makes a delivery stale.
+  matches its checksum. With a number, it's then stored exactly when that's the brick's next
+  version. A repeat or a refusal changes nothing.
+- With `auto`, it's stored exactly when its brick has never arrived, or is withdrawn and doesn't
+  remember that checksum. So `auto` never replaces a brick that has arrived and isn't withdrawn, and
+  of several senders only the first is stored. It never makes a delivery stale.
+- A retry with `auto` changes nothing if the brick remembers its checksum. That leaves out samples
+  that were only refused, and versions that a build from before `auto` replaced. Those count as new,
+  so sending them to a withdrawn brick stores them and ends its holds.
 - A brick can be delivered exactly when every brick that it has a sample of has arrived, diagonals
   included, and none is withdrawn. Delivering it adds at most that one delivery, and changes nothing
   else.
 - A padded brick covers the brick and its border, and each of its bytes is the one that was uploaded
-  for that place in the volume, in the order given above. The bytes that are read for a delivery are
-  the ones that are sent, and none are read for a stale one.
+  for that place in the volume, in the order given above. Those bytes are the ones that are sent.
+  The delivery is current when the reading begins, but may be stale by the time that you have it.
 - `NEXT` delivers a ready brick that's unfinished and not under a lease, and leases just that brick.
   It finds one whenever there is one, if the clock isn't before 1970. Taking back an offer that
   wasn't sent brings forward the end of that lease, and changes nothing else.
@@ -166,13 +174,14 @@ Nothing checks those at startup, so they're assumed of a folder that an earlier 
 - A page of the stale list starts just after the position that's asked for, skips nothing, and is
   only short at the end of the list.
 - Suggested bricks are missing or withdrawn, none comes twice, and each has the right `unlocks`, most
-  first. Such a brick is only left out of a full list, in which each one unlocks at least as much.
+  first. A missing or withdrawn brick is only left out if the list is as long as you asked for, and
+  everything in it unlocks at least as much.
 - `WITHDRAW` works exactly when its box is inside the grid and within the limit, and its name is new
   or has that box. A repeat or a refusal changes nothing.
 - `RESTORE` works exactly for a name that's in use. It ends all of that withdrawal's holds and no
   other's, and offers just the bricks that become ready.
-- `UPLOAD`, `DONE`, `WITHDRAW` and `RESTORE` are confirmed only after the store says that their
-  change is saved.
+- `UPLOAD`, `DONE`, `WITHDRAW` and `RESTORE` are confirmed only after the request has been accepted
+  and the store has reported a save. That the save includes this request is only tested.
 
 **Only tested,** mostly against a plain model and under simulated faults:
 - Parsing, the text of replies, and the other lookups. Also the rest of the code that passes
