@@ -62,3 +62,61 @@ samples are for volume `12,1,1`, brick `4,1,1` and border `1,0,0`.
   lost its last upload with no warning, as the store can't tell it from an unfinished write.
 
 Not tried: a real full disk or power failure, and the tool that `stet deploy backup` writes.
+
+## 2027-01-07, of ae7c901
+The code is the same as in the review above, so its bug is still open. This one looked elsewhere.
+
+### Bug: a brick that `NEXT` couldn't send isn't offered again, if the disk fails at that moment
+It takes a caller who hangs up during a disk fault. No samples were lost, and none were wrong.
+
+**Input.** Start with `--volume 256,256,256 --brick 256,256,256 --border 0,0,0 --sample-bytes 2`.
+1. Upload 32 MiB of random bytes as version 1 of `0,0,0`, and wait 3 s.
+2. Send `NEXT 0 604800`, and read only the first line of the reply.
+3. Make the disk seem full, with `strace -f -p PID -e inject=pwrite64,fallocate:error=ENOSPC`. One
+   failed sync does as well, with `inject=fdatasync:error=EIO:when=1`.
+4. Close that connection, wait 2 s, and stop strace, so that the disk works again.
+5. Send `NEXT 60 600` on a new connection.
+
+**Right answer.** A delivery of `0,0,0`, as there is without step 3. NOTES.md says: "If the server
+finds that it can't send a brick that `NEXT` has leased, the brick is offered again within 10
+seconds." Its one exception is a brick that's lost unnoticed, and the server noticed this one. So it
+should be on offer once the disk works again, at the latest.
+
+**What it did.** `NONE` after 60 s, and `NONE` again after a restart, while `STATUS` had
+`unfinished=1`. The log said "delivery 1 wasn't sent, but stays leased until" a time a week later.
+`FETCH 0,0,0` worked, but no reply tells an analyst which brick to ask for.
+
+### For the owner to decide
+All were seen.
+1. **One damaged byte can later stop uploads of other bricks.** The layout was volume
+   `5120,5120,640`, brick `256,256,64`, border `8,8,8` and 1-byte samples. After 40 uploads, one
+   byte of a `store/*.table` file was changed. The next 3,055 uploads, about 12 GiB, got `OK`. From
+   then on every new brick got `ERR down` after 10 s, even after a restart. Only the log had warned.
+   README.md says just that the damaged samples get `ERR down`, and a backup from before the damage
+   would lack those 3,055 bricks.
+2. **A plain copy of a busy data folder is seldom a backup.** Of 9 copies made by `cp -a` during
+   uploads, 7 wouldn't open, with exit code 4. The other 2 were right. README.md recommends
+   `stet deploy backup`, but this toolchain lacks the tool for that, so it's still untried.
+3. **Short memory resets more than uploads.** With `STET_MEMORY=64M` and 30 overlapping withdrawals
+   of 20,000 bricks, `WITHDRAW` was reset with no reply. So were 29 of the 30 `RESTORE`s, even after
+   a restart. README.md warns of this only for uploads. With no limit, 300 of them took 220 MB.
+4. **A caller who asks ahead can lose its lease.** One who sent `NEXT` and left a large delivery
+   unread was cut off after 60 s, or 2 s when memory was short, and the brick was offered again 10 s
+   later. NOTES.md doesn't list that closing, nor the one after `ERR busy` in a wait for memory.
+
+### What else was tried, with no other bug found
+- Faults injected into the built server: a full disk, a full quota, failed reads, failed and slow
+  syncs, and no more open files. It recovered by itself, and lost no confirmed upload.
+- 100 kills while storing blank bricks, or the store's own log as samples. Changed bytes in that
+  log, which were always refused. Odd `--data` paths, and one data folder inside another.
+- Samples that look like requests, HTTP or TLS. Many requests sent at once with a bad one among
+  them, and callers who close only their sending side.
+- README.md's real volume for 20 minutes, with `SUGGEST`, `auto` and two analysts. It took
+  39,800 bricks of mostly zeros, 21 GB on disk, and refused nothing. Memory was at 410 MB and still
+  rising slowly. A restart after a kill took 0.4 s, and spot checks of the samples were right.
+- 5,000 callers in `NEXT` during uploads, and 200 analysts of the largest bricks in 1 GB. Of 100
+  `SUGGEST`s at once on the largest grid, 49 got `ERR busy` after a minute, as README.md says.
+- An upload that trickled in for 28 minutes, half an upload behind a `NEXT` of 32 minutes, and a
+  shutdown while busy.
+
+Not tried: a real full disk or power failure, a change of the clock, and waits of an hour or more.
