@@ -325,10 +325,17 @@ test "whatever a caller sent before it left, bricks that are ready later go to o
 // The volume is one brick, which is too large to be sent to a caller who isn't reading.
 fn slab_flags() -> List<Text> { flags("256,256,4", "256,256,4", "0,0,0") }
 
+fn slab(letter: Str) -> Text { letter.repeat(256 * 256 * 4) }
+
+fn slab_delivery(id: Int, letter: Str) -> Text {
+  samples = slab(letter)
+  "OK {id} 0,0,0 0,0,0 256,256,4 {samples.size} {checksum(samples)}\n{samples}"
+}
+
 fn with_stuck_caller(lease_seconds: Int, scenario: fn()) {
   scenarios.run(main, settings: slab_flags(), () => {
     expect next(600, lease_seconds, "stuck") == ""
-    expect upload("0,0,0", "a".repeat(256 * 256 * 4), connection: "microscope") == "OK"
+    expect upload("0,0,0", slab("a"), connection: "microscope") == "OK"
     expect next(0, 600, "other") == "NONE"
     scenario()
   })
@@ -359,6 +366,46 @@ test "a failed sending neither ends a later caller's lease nor brings back a fin
     close("stuck")
     wait(30s)
     expect next(0, 600) == "NONE"
+  })
+}
+
+fn hang_up_during(fault: scenarios.DiskFault, duration: Duration) {
+  set_disk_fault(fault)
+  close("stuck")
+  wait(duration)
+  expect send("STATUS\n") == "OK bricks=1 arrived=1 unfinished=1 deliveries=1 stale=0 withdrawn=0"
+  set_disk_fault(:ok)
+}
+
+// `send` gives up after 10 seconds, which is as long as the server may take.
+test "a brick that wasn't sent during a disk fault is offered again soon after the fault" {
+  with_stuck_caller(604800, () => {
+    hang_up_during(each(:full, :error), each(10ms, 2s, 2m))
+    expect send("NEXT 60 600\n", "analyst") == slab_delivery(1, "a")
+  })
+}
+
+fn expect_no_offer() {
+  expect write_bytes("other", "NEXT 20 600\n", 30s).bytes() == "NONE\n"
+}
+
+test "taking back an offer after a disk fault doesn't end a lease on newer samples" {
+  with_stuck_caller(604800, () => {
+    fault: scenarios.DiskFault = each(:full, :error)
+    hang_up_during(fault, 2s)
+    if fault is :full { wait(1s) }  // The store looks for room once a second.
+    expect upload("0,0,0", slab("b"), version: 2) == "OK"
+    expect send("NEXT 0 600\n") == slab_delivery(2, "b")
+    expect_no_offer()
+  })
+}
+
+test "taking back an offer after a disk fault doesn't bring back a finished brick" {
+  with_stuck_caller(604800, () => {
+    hang_up_during(:full, 2s)
+    expect send("DONE 1\n") == "OK"
+    expect_no_offer()
+    expect send("STATUS\n").contains(" unfinished=0 ")
   })
 }
 
