@@ -7,6 +7,9 @@
   `ERR withdrawn` for the brick's present samples and `ERR conflict` for an earlier version's. The
   cost is that new images which match old ones byte for byte, as a blank brick's might, need a
   number, and `SUGGEST` lists the brick until then.
+- Should a change work the instant that a full disk has room? The store looks for room about once a
+  second, so uploads and `NEXT` can get `ERR down` for that much longer. That's left as it is, since
+  hiding it would delay every refusal on a disk that's still full.
 
 ## Rules that must always hold
 1. I'm never served a padded brick before every brick that it touches has arrived, diagonals
@@ -27,6 +30,10 @@
     makes a delivery stale.
 12. When several senders use `auto` at once, each with different new images of one missing or
     withdrawn brick, just one gets `OK`, and its samples are the ones stored.
+13. While the server runs, a passing disk fault never leaves a brick leased to a caller that the
+    server knows didn't get it.
+14. Taking back an unsent offer never ends anyone else's lease, or offers a brick that's done or not
+    ready.
 
 ## Other rules
 - A server holds one volume. Its layout can change until the first brick arrives, and after that a
@@ -54,7 +61,10 @@
 - `NEXT` offers bricks in order of z, y and x, and those whose lease has ended come last, in the
   order that they ended. Leases follow the machine's clock, and outlast a restart.
 - If the server finds that it can't send a brick that `NEXT` has leased, the brick is offered again
-  within 10 seconds. One that's lost unnoticed, as in a crash, waits for its lease to end.
+  within 10 seconds, or after a disk fault, within 10 seconds of the server's being able to save
+  again. If the server stops before it can save, the brick may wait out its lease. So does one
+  that's lost unnoticed, as in a crash.
+- A caller who is waiting in `NEXT` gets a brick up to a second after it's back from a lease.
 - `NEXT` stops waiting, with `NONE`, at a shutdown or when the caller closes its sending side.
 - `FETCH` takes no lease and ignores others' leases. `DONE` works for any current delivery, even
   after its lease has ended, and gets `ERR stale` for a stale one.

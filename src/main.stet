@@ -14,6 +14,7 @@ import ./layout { Layout, SampleBytes }
 import ./samples
 import ./state { database }
 import ./talk
+import ./unsent
 import ./work
 
 // No request but DONE calls the function that finishes a brick.
@@ -47,15 +48,18 @@ fn save_layout(layout: Layout) {
 }
 
 fn run_listener(address: net.Address) {
-  has_listened = listener.serve(
-    address.host,
-    address.port,
-    talk.options,
-    port => Console.line("listening on {address.line_with_port(port)}"),
-    connection => talk.handle_connection(edit connection),
-    talk.send_goodbye,
-  )
-  if not has_listened { tasks.quit(1) }
+  with unsent.Backlog = unsent.Leases() {
+    has_listened = listener.serve(
+      address.host,
+      address.port,
+      talk.options,
+      port => Console.line("listening on {address.line_with_port(port)}"),
+      connection => talk.handle_connection(edit connection),
+      talk.send_goodbye,
+      background: unsent.keep_retrying,
+    )
+    if not has_listened { tasks.quit(1) }
+  }
 }
 
 // The exit code is 2 for a bad option, 3 if the data is in use, 4 if it's damaged, and 1 for any

@@ -480,6 +480,7 @@ fn with_failing_writes<T: Owned>(work: fn() -> T) -> T {
 }
 
 test "whichever write fails, an unsent brick is offered again unless a racing DONE was confirmed" {
+  set_time_limit(120s)
   with_stuck_caller(604800, () => {
     (done, _) = with_failing_writes(() => {
       tasks.all(() => send("DONE 1\n", "other"), () => close("stuck"))

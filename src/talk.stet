@@ -18,6 +18,7 @@ import ./queries
 import ./rejection { Rejection }
 import ./state { State, database }
 import ./suggest
+import ./unsent
 import ./upload
 import ./withdrawals { Name }
 
@@ -25,9 +26,6 @@ const max_line_size = 256
 
 // Neither the end of a lease nor a shutdown wakes a waiting caller, so it looks this often.
 const recheck_interval = 1s
-
-// Without a pause, a brick that can never be read would fail every waiting caller in turn.
-const unsent_offer_pause = 10s
 
 const ranking_queue_timeout = 60s
 
@@ -135,30 +133,18 @@ fn send_next(
   deadline = Clock.monotonic() + wait
   while wait_for_work(edit connection, edit caller, deadline) {
     // Another caller may have taken the brick first.
-    (id, ends) = database.change(rules.no_caller(), (state, tx) => {
-      state.deliver_next(tx.now, lease).map(id => (id, tx.now + lease))
+    leased = database.change(rules.no_caller(), (state, tx) => {
+      state.deliver_next(tx.now, lease).map(id => unsent.Lease { id, ends: tx.now + lease })
     }) else continue
 
-    unsent = UnsentOffer { id, ends }
-    if send_if_current(edit connection, id) {
+    offer = unsent.Offer(leased)
+    if send_if_current(edit connection, leased.id) {
       connection.flush()
-      return unsent.cancel_cleanup()
+      return offer.mark_sent()
     }
   }
 
   connection.send("NONE\n")
-}
-
-// A brick that's leased until `ends`, but hasn't been sent. Whatever stops the sending drops this.
-unique type UnsentOffer { id: DeliveryId, ends: Moment } cleanup offer_again(id, ends)
-
-fn offer_again(id: DeliveryId, ends: Moment) {
-  database.change(
-    rules.no_caller(),
-    (state, tx) => state.cut_lease_short(id, ends, tx.now + unsent_offer_pause),
-  ) catch failure {
-    Log.line("delivery {id} wasn't sent, but stays leased until {ends}: {failure}")
-  }
 }
 
 fn receive_done(edit connection: listener.Connection, id: DeliveryId) {
