@@ -1,9 +1,11 @@
 // The store keeps its newest rows in memory, so these tests upload enough for reads to reach the
 // disk, and then make those reads fail.
 import io
+import random
 import sim
+import tasks
 import server/scenarios {
-  read_file_bytes, send_sigterm, set_disk_fault, start, wait, write_bytes, write_file,
+  checkpoint, read_file_bytes, send_sigterm, set_disk_fault, start, wait, write_bytes, write_file,
 }
 import ./client { checksum, flags, send, upload, upload_auto }
 import ./main
@@ -53,6 +55,7 @@ test "a brick is served even if the store gives up on the first read of it" {
 }
 
 // ## Damage
+// The store panics a task each time that it reads a damaged row, so these tests allow for that.
 
 data FileCopy { path: Text, bytes: List<u8> }
 
@@ -70,7 +73,7 @@ fn damage_table(percent: Int) -> FileCopy {
 
 test "reimaging a damaged brick is refused and changes nothing, until its file is put back" {
   set_time_limit(120s)
-  sim.allow_panics(2)  // That's how the store ends a change that reads a damaged row.
+  sim.allow_panics(3)
   with_bricks_on_disk(() => {
     intact = damage_table(10)
     start(row_flags())
@@ -96,5 +99,105 @@ test "reimaging a damaged brick is refused and changes nothing, until its file i
     expect upload_auto("0,0,0", images, "mended") == "OK"
     expect send("BRICK 0,0,0\n", "mended") == "OK 2 {checksum(images)}"
     expect ask("mended", "FETCH 0,0,0\n").ends_with(checksum(images))
+  })
+}
+
+// The simulated store moves rows to disk early, so smaller bricks will do.
+fn thin_flags() -> List<Text> { flags("1024,256,4", "256,256,4", "1,0,0") }
+
+fn thin_samples(seed: Int) -> List<u8> {
+  var rng = random.new(seed)
+  List.filled_by(256 * 256 * 4, _ => u8(rng.below(256)))
+}
+
+fn with_thin_bricks(scenario: fn()) {
+  scenarios.run(main.main, settings: thin_flags(), () => {
+    for x in 0..3 {
+      expect upload("{x},0,0", thin_samples(x), connection: "microscope") == "OK"
+    }
+
+    wait(60s)
+    scenario()
+  })
+}
+
+// The three thin bricks share one file, in order.
+fn damage_thin_brick(x: Int, percent: Int) {
+  _ = damage_table((100 * x + percent) / 3)
+  start(thin_flags())
+}
+
+fn lookups(brick: Str) -> List<Text> {
+  [send("BRICK {brick}\n"), send("WITHDRAWAL w\n"), send("STALE 0\n"), send("STATUS\n")]
+}
+
+test "wherever the damage is, every request is answered, and a refused upload changes nothing" {
+  set_time_limit(120s)
+  sim.allow_panics(5)
+  with_thin_bricks(() => {
+    damaged = each(0..3)
+    damage_thin_brick(damaged, each(15, 85))
+    for x in 0..2 {
+      expected = if damaged <= x + 1 { "ERR down" } else { "OK {x + 1} {x},0,0 " }
+      expect ask("client", "FETCH {x},0,0\n").starts_with(expected)
+      expect ask("client", "NEXT 0 600\n").starts_with(expected)
+    }
+
+    for request in [
+      "SUGGEST 1",
+      "LAYOUT",
+      "DELIVERY 1",
+      "DONE 1",
+      "WITHDRAW r 0,0,0 2,0,0",
+      "RESTORE r",
+    ] {
+      expect send("{request}\n").starts_with("OK")
+    }
+
+    is_auto = each(false, true)
+    if is_auto {
+      expect send("WITHDRAW w 0,0,0 2,0,0\n").ends_with(" remaining=3")
+    }
+
+    for x, version in [2, 2, 2, 1] {
+      brick = "{x},0,0"
+      before = lookups(brick)
+      images = thin_samples(10 + x)
+      reply = if is_auto { upload_auto(brick, images) } else { upload(brick, images, version) }
+      if x == damaged {
+        expect reply == "ERR down" and lookups(brick) == before
+      } else {
+        expect reply == "OK" and lookups(brick)[0] == "OK {version} {checksum(images)}"
+      }
+    }
+  })
+}
+
+test "an upload that meets damage doesn't spoil those that are saved alongside it" {
+  set_time_limit(120s)
+  sim.allow_panics(1)
+  with_thin_bricks(() => {
+    damage_thin_brick(1, 50)
+    replies = simulate(only: [], () => {
+      tasks.map_index(3, x => upload("{x},0,0", thin_samples(10 + x), 2, "sender-{x}"))
+    })
+
+    expect replies == ["OK", "ERR down", "OK"]
+  })
+}
+
+test "damage at either end of a table file stops a start, until the file that's named is put back" {
+  set_time_limit(120s)
+  sim.allow_panics(1)
+  with_thin_bricks(() => {
+    intact = damage_table(each(0, 100))
+    since = checkpoint()
+    start(thin_flags())
+    expect since.exit_codes() == [4]
+    expect since.was_logged("{intact.path.trim_prefix("data/store/")} is damaged")
+
+    write_file(intact.path, intact.bytes)
+    start(thin_flags())
+    expect ask("client", "FETCH 0,0,0\n").starts_with("OK 1 0,0,0 ")
   })
 }

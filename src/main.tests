@@ -678,6 +678,13 @@ test "a caller is told if the samples stay unreadable" {
   })
 }
 
+test "a sender is told if the samples that it would replace are unreadable" {
+  with_unreadable_row(() => {
+    expect upload("0,0,0", "ABCD", version: 2) == "ERR down"
+    expect send("BRICK 0,0,0\n") == "OK 1 {checksum("abcd")}"
+  })
+}
+
 test "a brick that couldn't be read doesn't stay leased to the caller who was refused" {
   with_unreadable_row(() => {
     for _ in 0..3 { expect next(0, 604800, "refused") == "ERR down" }
