@@ -10,6 +10,10 @@
 - Should a change work the instant that a full disk has room? The store looks for room about once a
   second, so uploads and `NEXT` can get `ERR down` for that much longer. That's left as it is, since
   hiding it would delay every refusal on a disk that's still full.
+- Should a `FETCH` or a `NEXT` that fails on damaged samples record no delivery? The ticket wants a
+  failed upload to leave the brick's deliveries unchanged, and "likewise" any request. These two
+  change none that exists, but still record a new one, since that comes before the reading so that
+  no replacement can miss it. It counts in `STATUS`, and can later show up in `STALE`.
 
 ## Rules that must always hold
 1. I'm never served a padded brick before every brick that it touches has arrived, diagonals
@@ -34,6 +38,7 @@
     server knows didn't get it.
 14. Taking back an unsent offer never ends anyone else's lease, or offers a brick that's done or not
     ready.
+15. Damaged samples never cost me a reply or my connection.
 
 ## Other rules
 - A server holds one volume. Its layout can change until the first brick arrives, and after that a

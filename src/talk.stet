@@ -6,6 +6,7 @@ import cores
 import error
 import net
 import sha256
+import tasks
 import server/listener
 import server/rules
 import server/saved_state
@@ -91,7 +92,18 @@ fn receive_brick(edit connection: listener.Connection, header: UploadHeader) {
 
   samples = connection.read_exact(header.size)
   verified = upload.verify(database.state().layout, header.brick, samples, header.checksum)
-  database.change(rules.no_caller(), (state, _) => state.accept(verified, header.numbering))
+
+  // The store reads the samples that it replaces, and stops the caller's task if they're damaged.
+  tasks.isolated(() => {
+    database.change(rules.no_caller(), (state, _) => state.accept(verified, header.numbering))
+  }) catch tasks.StopReport(stop) {
+    if stop.code == tasks.damaged_row_code {
+      fail error.other("the upload of {header.brick} met damaged samples")
+    }
+
+    fail listener.EndReason.stopped(stop.reason)
+  }
+
   connection.send("OK\n")
 }
 
