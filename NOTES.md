@@ -59,7 +59,6 @@
   full disk, the server still starts and answers lookups, but only bricks that already have a
   current delivery can be fetched.
 - Deliveries aren't capped, so those that aren't being read can crowd out uploads.
-- Damage on disk is mended from a backup. No upload repairs it.
 - Suggestions are rated singly, each as if it alone were sent next, and aren't reserved for whoever
   asked. Ties go to the brick whose neighborhood has the padded brick that's closest to ready, and
   then to the lowest z, y and x.

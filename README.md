@@ -109,8 +109,50 @@ experimental.
   folder has a withdrawal, a build from before they existed won't open it.
 - **Replacements.** The checksum of each replaced version is kept for good, in about 60 bytes of
   memory. Once a folder has one, a build from before `auto` won't open it.
-- **Damage.** Samples that are damaged on disk get `ERR down`. Uploading the brick again doesn't
-  repair them, so keep a backup (`stet deploy backup`).
+- **Damage.** A request that needs samples that are damaged on disk gets `ERR down`. So does
+  reimaging their brick, since no upload repairs them. **One damaged byte can later stop every
+  upload,** perhaps after thousands more have got `OK`, and a restart doesn't help. Only the log
+  warns of that, so watch it, and keep copies as below.
+
+## Copies, and mending damage
+Run these commands in the folder that holds `data`, **with the server stopped:** send it SIGTERM,
+and wait for it to exit. Afterward, start it with the same options as before.
+
+### Making a copy
+The server must be stopped for this too, since a copy of a folder that's in use often won't open.
+
+    mkdir -p copies
+    cp -a data "copies/$(date +%Y%m%d-%H%M%S)" && sync
+
+Make `copies` a link to another disk if you can. Copy often, since the store keeps moving samples
+into new files, and keep the older copies, since damage that nobody has noticed is copied too.
+
+### Recognizing damage
+The log is the server's standard error. Damage is found only when it's read, and the log then names
+the file:
+
+    store: 9863766087.table is damaged, so reads of some of its rows fail with a 500. …
+
+Mend it at once, even if uploads still work. Once they've stopped, each gets `ERR down` after about
+10 seconds, while other requests go on. Some damage keeps the server from starting, with exit code 4.
+
+### Putting back a damaged file
+This loses nothing, however old the copy is, because a `.table` file never changes once it's
+written. Stop the server, and list the copies that have the file that the log named:
+
+    file=9863766087.table
+    ls copies/*/store/"$file"
+
+Choose one, put back just that file, and start the server:
+
+    copy=copies/20270107-120000
+    cp -p "$copy/store/$file" data/store/ && sync
+
+If the log names the same file again, that copy has the damage too, so try an older one.
+
+If no copy has the file undamaged, it can't be mended, and removing it keeps the server from
+starting. Nor can the journal, `state.0` and `state.1`, be mended this way. What's left is to go back
+to a whole copy, or to start with an empty folder and upload everything again.
 
 ## What's proved, and what isn't
 The proofs take the store's word for what it does, and cover calls that return. They don't rule out
@@ -193,5 +235,7 @@ of the other proofs rely on them.
 - The order of tied suggestions, of the bricks that `NEXT` offers, and of the stale list.
 - Clients that act at the same time.
 - That what the store has saved survives a crash or a power failure, and what works on a full disk.
+- That an unsent offer is taken back after a disk fault, and the replies when samples are damaged.
+- The commands above for copies. That the mend gets stopped uploads going again was tried by hand.
 
 `ERR busy` is tested for too many connections, but not for a wait for memory or for `SUGGEST`.

@@ -4,6 +4,7 @@
 The test runner sets PROGRAM and PORT, and starts this in an empty folder.
 """
 import contextlib
+import glob
 import hashlib
 import itertools
 import os
@@ -276,10 +277,70 @@ def folder_from_before_auto():
         assert client.try_upload(brick, b"ABCDEFGH", "auto") == ["ERR", "conflict"]
 
 
+def follow_readme(heading, **choices):
+    """Runs the commands in a section of README.md, with these values for its variables."""
+    with open(f"{os.path.dirname(__file__)}/../README.md", encoding="utf-8") as readme:
+        section = readme.read().split(f"### {heading}\n")[1].split("\n#")[0]
+    lines = [line.strip() for line in section.splitlines() if line.startswith("    ")]
+    script = "\n".join(line for line in lines if line.split("=")[0] not in choices)
+    subprocess.run(["sh", "-ec", script], env={**os.environ, **choices}, check=True)
+
+
+def wait_for_table():
+    """The store moves the first 16 MiB of samples into a file in the background."""
+    deadline = time.monotonic() + 60
+    while not any(os.path.getsize(table) > 16 << 20 for table in glob.glob("data/store/*.table")):
+        assert time.monotonic() < deadline, "the store wrote no table"
+        time.sleep(0.1)
+    time.sleep(2)  # It still has to sync the file.
+
+
+def copy_then_damage(volume):
+    """Uploads six bricks, makes a copy and damages the first. Returns the copy and the file."""
+    for folder in "data", "copies":
+        shutil.rmtree(folder, ignore_errors=True)
+    with server("data", volume.size, volume.brick, volume.border) as process:
+        for brick in volume.bricks[:6]:
+            Client().upload(brick, volume.cut(brick))
+        wait_for_table()
+        process.terminate()
+        assert process.wait(60) == 0
+
+    follow_readme("Making a copy")
+    [copy], table = glob.glob("copies/*"), min(glob.glob("data/store/*.table"))
+    with open(table, "r+b") as file:
+        byte = file.read()[1_000_000]
+        file.seek(1_000_000)
+        file.write(bytes([byte ^ 1]))
+    return copy, os.path.basename(table)
+
+
+def damaged_file_is_put_back():
+    layout = (3072, 256, 32), (256, 256, 32), (0, 0, 0)
+    volume, damaged, later = Volume(*layout), (0, 0, 0), (6, 0, 0)
+    copy, file = copy_then_damage(volume)
+    volume.reimage(damaged)
+    with server("data", *layout):
+        client = Client()
+        assert client.ask("FETCH 0,0,0") == ["ERR", "down"]
+        assert client.try_upload(damaged, volume.cut(damaged), 2) == ["ERR", "down"]
+        assert client.ask("WITHDRAW w 0,0,0 0,0,0")[-1] == "remaining=1"
+        assert client.try_upload(damaged, volume.cut(damaged), "auto") == ["ERR", "down"]
+        client.upload(later, volume.cut(later))
+
+    follow_readme("Putting back a damaged file", copy=copy, file=file)
+    with server("data", *layout):
+        client = Client()
+        assert client.receive("FETCH 6,0,0", volume) == ("2", later)
+        assert client.ask("BRICK 0,0,0") == ["WITHDRAWN", "1"]
+        client.upload(damaged, volume.cut(damaged), "auto")
+        assert client.receive("FETCH 0,0,0", volume) == ("3", damaged)
+
+
 if __name__ == "__main__":
     for check in (crowd_then_kill_then_reimage, largest_bricks, largest_grid, too_many_connections,
                   largest_withdrawal_with_kills, largest_bricks_race_with_auto,
-                  folder_from_before_withdrawals, folder_from_before_auto):
+                  folder_from_before_withdrawals, folder_from_before_auto, damaged_file_is_put_back):
         start = time.monotonic()
         check()
         print(f"{check.__name__}: {time.monotonic() - start:.1f} s")
