@@ -152,7 +152,25 @@ If the log names the same file again, that copy has the damage too, so try an ol
 
 If no copy has the file undamaged, it can't be mended, and removing it keeps the server from
 starting. Nor can the journal, `state.0` and `state.1`, be mended this way. What's left is to go back
-to a whole copy, or to start with an empty folder and upload everything again.
+to a whole copy, or to start with an empty folder and upload everything again. The next section
+applies to both, and an empty folder counts as a copy from before anything happened.
+
+### Going back to a whole copy
+**Everything that was given out or confirmed since the copy is void.** The server can't tell this
+from a restart, so it gives out the same delivery ids and `STALE` positions again, for other bricks.
+An old `DONE` would then finish a brick that nobody has analyzed.
+
+Before you start the server again, stop the senders and the analysts, and have the analysts discard
+all of their delivery ids and `STALE` positions. Results from void deliveries have to go too, since
+nothing will mark those stale. Then set the folder aside, and put the copy in its place:
+
+    copy=copies/20270107-120000
+    mv data "set-aside-$(date +%Y%m%d-%H%M%S)" && cp -a "$copy" data && sync
+
+Start the server. **The uploads, withdrawals and restorings since the copy have to be made again, or
+bad images will be served.** Make them in their original order, because a withdrawal only holds
+bricks that have arrived, and a brick's next version ends its holds. Only then start the analysts,
+who begin again from `STALE 0`.
 
 ## What's proved, and what isn't
 The proofs take the store's word for what it does, and cover calls that return. They don't rule out

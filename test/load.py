@@ -337,10 +337,29 @@ def damaged_file_is_put_back():
         assert client.receive("FETCH 0,0,0", volume) == ("3", damaged)
 
 
+def going_back_voids_what_came_after_the_copy():
+    layout = (3072, 256, 32), (256, 256, 32), (0, 0, 0)
+    volume = Volume(*layout)
+    copy, _ = copy_then_damage(volume)
+    with server("data", *layout):
+        client = Client()
+        as_copied = status(client)
+        assert client.receive("FETCH 2,0,0", volume) == ("1", (2, 0, 0))
+        assert client.ask("WITHDRAW w 2,0,0 2,0,0")[-1] == "remaining=1"
+        client.upload((6, 0, 0), volume.cut((6, 0, 0)))
+
+    follow_readme("Going back to a whole copy", copy=copy)
+    with server("data", *layout):
+        client = Client()
+        assert status(client) == as_copied and client.ask("WITHDRAWAL w") == ["ERR", "unknown"]
+        assert client.receive("NEXT 0 600", volume) == ("1", (0, 0, 0))
+
+
 if __name__ == "__main__":
     for check in (crowd_then_kill_then_reimage, largest_bricks, largest_grid, too_many_connections,
                   largest_withdrawal_with_kills, largest_bricks_race_with_auto,
-                  folder_from_before_withdrawals, folder_from_before_auto, damaged_file_is_put_back):
+                  folder_from_before_withdrawals, folder_from_before_auto, damaged_file_is_put_back,
+                  going_back_voids_what_came_after_the_copy):
         start = time.monotonic()
         check()
         print(f"{check.__name__}: {time.monotonic() - start:.1f} s")
