@@ -1,12 +1,6 @@
 # Notes
 
 ## Open questions about the spec
-- Should `auto` take samples that a withdrawn brick has had before? The ticket says that it stands
-  for that brick's next version. But such an upload can't be told from a late retry, which would
-  bring back withdrawn images or undo a reimaging, against rules 4 and 10. So it's refused, with
-  `ERR withdrawn` for the brick's present samples and `ERR conflict` for an earlier version's. The
-  cost is that new images which match old ones byte for byte, as a blank brick's might, need a
-  number, and `SUGGEST` lists the brick until then.
 - Should a change work the instant that a full disk has room? The store looks for room about once a
   second, so uploads and `NEXT` can get `ERR down` for that much longer. That's left as it is, since
   hiding it would delay every refusal on a disk that's still full.

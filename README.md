@@ -57,7 +57,12 @@ the volume ends inside it. A checksum is the SHA-256 of the samples, in hex.
 A refusal is `ERR` and a word, and src/rejection.stet explains all but two. `ERR syntax` is for a
 line that's malformed or has a number out of range, and closes the connection. `ERR down` means that
 the store failed, as on a full disk, so the request may or may not have taken effect. It's safe to
-send any request again.
+send a request again, with two limits:
+- **Drop an upload that got `ERR conflict`.** Samples are new unless they've been stored. So if its
+  brick is withdrawn meanwhile, a retry with `auto` gets `OK` and is served, and the real new images
+  then get `ERR conflict`. That can also happen if the first try got another refusal, or no reply.
+  The way out is to upload the right images by number, one more than the version that `BRICK` gives.
+- A delivery id or a `STALE` position is void after going back to an older copy of the data (below).
 
 ### Letting the server number an upload
 An upload may give `auto`, in lower case, in place of its version, so a sender can work through

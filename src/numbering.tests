@@ -143,6 +143,19 @@ test "a retry doesn't bring back any earlier version, however that was sent or r
   })
 }
 
+test "a refused upload that's retried can end a withdrawal, and a number then replaces it" {
+  with_row(() => {
+    expect upload_auto("0,0,0", "abcd") == "OK"
+    expect upload_auto("0,0,0", "wxyz") == "ERR conflict"
+    withdraw("a", "0,0,0")
+    expect upload_auto("0,0,0", "abcd") == "ERR withdrawn"
+    expect upload_auto("0,0,0", "wxyz") == "OK"
+    expect upload_auto("0,0,0", "ABCD") == "ERR conflict"
+    expect upload("0,0,0", "ABCD", version: 3) == "OK"
+    expect_brick("0,0,0", 3, "ABCD")
+  })
+}
+
 test "samples are new to a brick if they were only refused, or only another brick has had them" {
   with_row(() => {
     send_missing_bricks()

@@ -157,7 +157,7 @@ pub fn State.accept(edit self, upload: Upload, numbering: Numbering) {
   }
 
   // With `auto`, the first new images of a missing or withdrawn brick win, and no others can
-  // replace them. It makes no delivery stale, and a retry changes nothing, however late it comes.
+  // replace them. It makes no delivery stale, and a retry of stored samples never changes anything.
   spec is_auto = numbering is :auto
   spec was_usable = (old self).is_usable(upload.brick)
   claim if is_auto and not was_usable and not had_samples { succeeds and @is_usable(upload.brick) }
