@@ -12,8 +12,8 @@ across restarts.
       --volume 8,1,1 --brick 4,1,1 --border 1,0,0 --sample-bytes 1
 
 Sizes are `X,Y,Z`, in samples. A real volume might be `--volume 20000,10000,4000 --brick 128,128,128
---border 8,8,8 --sample-bytes 2`. **There's no sign-in or encryption,** so listen only on a network
-that you trust, or behind a tunnel.
+--border 8,8,8 --sample-bytes 2`. **There's no sign-in or encryption,** and anyone who can reach the
+port may do anything. So listen only on a network that you trust, or behind a tunnel.
 
 This bash session uploads that toy volume, fetches a padded brick, and reimages its neighbor:
 
@@ -105,8 +105,11 @@ experimental.
   needs about 25,000, and connections may take three quarters of the limit. Set `ulimit -Hn` to over
   four times the store's need. At the limit, uploads get `ERR down` and a restart can fail.
 - **Memory.** Saving a brick takes about eight times its size, so with the largest allow 1 GB or
-  more. Callers who stop reading their deliveries can fill any amount, until they're cut off. While
-  memory is short, an upload's connection can be reset with no reply, and it has to be sent again.
+  more. While memory is short, the connection of an upload, a `WITHDRAW` or a `RESTORE` can be reset
+  with no reply, and the request has to be sent again.
+- **Unread deliveries.** A caller who leaves a large delivery unread for a minute, or for as little
+  as 2 seconds when memory is short, is cut off. A brick that `NEXT` leased to it is then offered
+  again. Until they're cut off, such callers can fill any amount of memory and crowd out uploads.
 - **Suggestions.** `SUGGEST` takes up to 2 s on the largest grid, and callers take turns, even those
   who have left. One who has waited a minute gets `ERR busy`, so ask for many bricks at a time.
 - **Withdrawals.** Each is one change, which uploads, `NEXT` and `DONE` wait for. The worst, a rod of
