@@ -1,12 +1,7 @@
 // A client for the tests that run the real main on a simulated network, disk and clock.
 import codec
 import sha256
-import server/scenarios { write_bytes }
-
-pub fn flags(volume: Str, brick: Str, border: Str, sample_bytes: Int = 1) -> List<Text> {
-  line = "--listen 127.0.0.1:8090 --data data --volume {volume} --brick {brick} --border {border}"
-  "{line} --sample-bytes {sample_bytes}".words().map(word => Text(word))
-}
+import server/scenarios { close, write_bytes }
 
 // Sends bytes on the named connection, which stays open. Returns the reply without its last
 // newline, or "" if there was none.
@@ -35,4 +30,15 @@ fn send_upload(brick: Str, samples: [u8], version: Str, connection: Str) -> Text
 pub fn next(wait_seconds: Int, lease_seconds: Int, connection: Str = "client") -> Text {
   words = send("NEXT {wait_seconds} {lease_seconds}\n", connection).words().list()
   if words is ["OK", id, brick, ..] { "{id} {brick}" } else { words.join(" ") }
+}
+
+pub fn expect_brick(brick: Str, version: Int, samples: Str) {
+  expect send("BRICK {brick}\n") == "OK {version} {checksum(samples)}"
+}
+
+// The server has to refuse these bytes, say nothing else, and close the connection.
+pub fn expect_syntax_error(bytes: [u8]) {
+  reply = write_bytes("stranger", bytes, 1s)
+  expect reply.bytes() == "ERR syntax\n" and reply.is_closed()
+  close("stranger")
 }

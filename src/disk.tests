@@ -7,8 +7,8 @@ import tasks
 import server/scenarios {
   checkpoint, read_file_bytes, send_sigterm, set_disk_fault, start, wait, write_bytes, write_file,
 }
-import ./client { checksum, flags, send, upload, upload_auto }
-import ./main
+import ./client { checksum, send, upload, upload_auto }
+import ./harness { Volume, restart, slabs, with_empty }
 
 with scenarios
 
@@ -16,17 +16,17 @@ const brick_bytes = 4 << 20
 
 fn samples_of(x: Int) -> List<u8> { List.filled(brick_bytes, u8('a') + u8(x)) }
 
-fn row_flags() -> List<Text> { flags("3072,256,64", "256,256,64", "0,0,0") }
+const large_bricks = Volume { size: [3072, 256, 64], brick: [256, 256, 64], border: [0, 0, 0] }
 
+// Six large bricks of twelve have arrived, and the server has been restarted.
 fn with_bricks_on_disk(scenario: fn()) {
-  scenarios.run(main.main, settings: row_flags(), () => {
+  with_empty(large_bricks, () => {
     for x in 0..6 {
       expect upload("{x},0,0", samples_of(x), connection: "microscope") == "OK"
     }
 
     wait(60s)
-    send_sigterm()
-    start(row_flags())
+    restart(:sigterm)
     scenario()
   })
 }
@@ -39,10 +39,6 @@ fn ask(connection: Str, request: Str, timeout: Duration = 10s) -> Text {
   header.utf8_lossy()
 }
 
-fn delivery(id: Int, x: Int) -> Text {
-  "OK {id} {x},0,0 {256 * x},0,0 256,256,64 {brick_bytes} {checksum(samples_of(x))}"
-}
-
 // The store gives up on a read after a minute, and much sooner while it makes room for uploads.
 test "a brick is served even if the store gives up on the first read of it" {
   set_time_limit(120s)
@@ -50,7 +46,7 @@ test "a brick is served even if the store gives up on the first read of it" {
     set_disk_fault(:stalled("data/store"))
     expect ask("analyst", "FETCH 0,0,0\n", 70s) == ""
     set_disk_fault(:ok)
-    expect ask("analyst", "") == delivery(1, 0)
+    expect ask("analyst", "") == large_bricks.delivery_line(1, 0, samples_of(0))
   })
 }
 
@@ -76,13 +72,13 @@ test "reimaging a damaged brick is refused and changes nothing, until its file i
   sim.allow_panics(3)
   with_bricks_on_disk(() => {
     intact = damage_table(10)
-    start(row_flags())
+    start([])
     images = samples_of(20)
     expect ask("client", "FETCH 0,0,0\n") == "ERR down"
     expect upload("0,0,0", images, version: 2) == "ERR down"
     expect send("BRICK 0,0,0\n") == "OK 1 {checksum(samples_of(0))}"
     expect send("DELIVERY 1\n") == "OK 0,0,0 current"
-    expect ask("client", "FETCH 1,0,0\n") == delivery(2, 1)
+    expect ask("client", "FETCH 1,0,0\n") == large_bricks.delivery_line(2, 1, samples_of(1))
 
     withdrawn = "OK 0,0,0 0,0,0 covered=1 remaining=1"
     expect send("WITHDRAW w 0,0,0 0,0,0\n") == withdrawn
@@ -93,8 +89,8 @@ test "reimaging a damaged brick is refused and changes nothing, until its file i
 
     send_sigterm()
     write_file(intact.path, intact.bytes)
-    start(row_flags())
-    expect ask("mended", "FETCH 6,0,0\n") == delivery(3, 6)
+    start([])
+    expect ask("mended", "FETCH 6,0,0\n") == large_bricks.delivery_line(3, 6, samples_of(6))
     expect send("BRICK 0,0,0\n", "mended") == "WITHDRAWN 1"
     expect upload_auto("0,0,0", images, "mended") == "OK"
     expect send("BRICK 0,0,0\n", "mended") == "OK 2 {checksum(images)}"
@@ -102,18 +98,16 @@ test "reimaging a damaged brick is refused and changes nothing, until its file i
   })
 }
 
-// The simulated store moves rows to disk early, so smaller bricks will do.
-fn thin_flags() -> List<Text> { flags("1024,256,4", "256,256,4", "1,0,0") }
-
-fn thin_samples(seed: Int) -> List<u8> {
+fn random_slab(seed: Int) -> List<u8> {
   var rng = random.new(seed)
   List.filled_by(256 * 256 * 4, _ => u8(rng.below(256)))
 }
 
-fn with_thin_bricks(scenario: fn()) {
-  scenarios.run(main.main, settings: thin_flags(), () => {
+// Three slabs of four have arrived. The simulated store moves rows to disk early, so these will do.
+fn with_slabs_on_disk(scenario: fn()) {
+  with_empty(slabs(4, border: 1), () => {
     for x in 0..3 {
-      expect upload("{x},0,0", thin_samples(x), connection: "microscope") == "OK"
+      expect upload("{x},0,0", random_slab(x), connection: "microscope") == "OK"
     }
 
     wait(60s)
@@ -121,10 +115,10 @@ fn with_thin_bricks(scenario: fn()) {
   })
 }
 
-// The three thin bricks share one file, in order.
-fn damage_thin_brick(x: Int, percent: Int) {
+// The three slabs share one file, in order.
+fn damage_slab(x: Int, percent: Int) {
   _ = damage_table((100 * x + percent) / 3)
-  start(thin_flags())
+  start([])
 }
 
 fn lookups(brick: Str) -> List<Text> {
@@ -134,9 +128,9 @@ fn lookups(brick: Str) -> List<Text> {
 test "wherever the damage is, every request is answered, and a refused upload changes nothing" {
   set_time_limit(120s)
   sim.allow_panics(5)
-  with_thin_bricks(() => {
+  with_slabs_on_disk(() => {
     damaged = each(0..3)
-    damage_thin_brick(damaged, each(15, 85))
+    damage_slab(damaged, each(15, 85))
     for x in 0..2 {
       expected = if damaged <= x + 1 { "ERR down" } else { "OK {x + 1} {x},0,0 " }
       expect ask("client", "FETCH {x},0,0\n").starts_with(expected)
@@ -162,7 +156,7 @@ test "wherever the damage is, every request is answered, and a refused upload ch
     for x, version in [2, 2, 2, 1] {
       brick = "{x},0,0"
       before = lookups(brick)
-      images = thin_samples(10 + x)
+      images = random_slab(10 + x)
       reply = if is_auto { upload_auto(brick, images) } else { upload(brick, images, version) }
       if x == damaged {
         expect reply == "ERR down" and lookups(brick) == before
@@ -176,10 +170,10 @@ test "wherever the damage is, every request is answered, and a refused upload ch
 test "an upload that meets damage doesn't spoil those that are saved alongside it" {
   set_time_limit(120s)
   sim.allow_panics(1)
-  with_thin_bricks(() => {
-    damage_thin_brick(1, 50)
+  with_slabs_on_disk(() => {
+    damage_slab(1, 50)
     replies = simulate(only: [], () => {
-      tasks.map_index(3, x => upload("{x},0,0", thin_samples(10 + x), 2, "sender-{x}"))
+      tasks.map_index(3, x => upload("{x},0,0", random_slab(10 + x), 2, "sender-{x}"))
     })
 
     expect replies == ["OK", "ERR down", "OK"]
@@ -189,15 +183,15 @@ test "an upload that meets damage doesn't spoil those that are saved alongside i
 test "damage at either end of a table file stops a start, until the file that's named is put back" {
   set_time_limit(120s)
   sim.allow_panics(1)
-  with_thin_bricks(() => {
+  with_slabs_on_disk(() => {
     intact = damage_table(each(0, 100))
     since = checkpoint()
-    start(thin_flags())
+    start([])
     expect since.exit_codes() == [4]
     expect since.was_logged("{intact.path.trim_prefix("data/store/")} is damaged")
 
     write_file(intact.path, intact.bytes)
-    start(thin_flags())
+    start([])
     expect ask("client", "FETCH 0,0,0\n").starts_with("OK 1 0,0,0 ")
   })
 }

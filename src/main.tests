@@ -3,25 +3,15 @@ import tasks
 import server/scenarios {
   checkpoint, close, move_clock, power_loss, send_sigterm, set_disk_fault, start, wait, write_bytes,
 }
-import ./client { checksum, flags, next, send, upload }
+import ./client { checksum, expect_syntax_error, next, send, upload }
+import ./harness { Volume, restart, row, short_row, slab, slabs, upload_short_row, with_empty }
 
 with scenarios
-
-// The volume is one row of samples, "abcdefghij", in the bricks "abcd", "efgh" and "ij".
-fn row_flags() -> List<Text> { flags("10,1,1", "4,1,1", "1,0,0") }
-
-fn with_row(scenario: fn()) { scenarios.run(main, settings: row_flags(), scenario) }
-
-fn upload_row() {
-  for x, samples in ["abcd", "efgh", "ij"] {
-    expect upload("{x},0,0", samples, connection: "microscope") == "OK"
-  }
-}
 
 // ## Uploads
 
 test "a brick that's damaged, the wrong size or outside the volume is refused" {
-  with_row(() => {
+  with_empty(short_row, () => {
     expect send("UPLOAD 0,0,0 1 4 {checksum("abcd")}\nabXd") == "ERR checksum"
     expect upload("0,0,0", "abc") == "ERR size"
     expect upload("2,0,0", "ijkl") == "ERR size"
@@ -32,17 +22,16 @@ test "a brick that's damaged, the wrong size or outside the volume is refused" {
 }
 
 test "an upload can be repeated, but can't overwrite other samples, even after a power failure" {
-  with_row(() => {
+  with_empty(short_row, () => {
     expect upload("0,0,0", "abcd", connection: "before") == "OK"
-    power_loss()
-    start(row_flags())
+    restart(:power_loss)
     expect upload("0,0,0", "ABCD") == "ERR conflict"
     expect upload("0,0,0", "abcd") == "OK"
   })
 }
 
 test "an upload that's cut off stores nothing" {
-  with_row(() => {
+  with_empty(short_row, () => {
     expect send("UPLOAD 0,0,0 1 4 {checksum("ABCD")}\nABC", "dropped") == ""
     close("dropped")
     expect upload("0,0,0", "abcd") == "OK"
@@ -52,7 +41,7 @@ test "an upload that's cut off stores nothing" {
 // ## Padded bricks
 
 test "a padded brick is served as soon as its last neighbor arrives" {
-  with_row(() => {
+  with_empty(short_row, () => {
     expect send("LAYOUT\n") == "OK volume=10,1,1 brick=4,1,1 border=1,0,0 sample-bytes=1"
     expect upload("2,0,0", "ij") == "OK"
     expect send("FETCH 2,0,0\n") == "ERR waiting"
@@ -66,7 +55,7 @@ test "a padded brick is served as soon as its last neighbor arrives" {
 }
 
 test "a padded brick waits for whichever of its 27 bricks is last, even a diagonal one" {
-  scenarios.run(main, settings: flags("3,3,3", "1,1,1", "1,1,1"), () => {
+  with_empty(Volume { size: [3, 3, 3], brick: [1, 1, 1], border: [1, 1, 1] }, () => {
     last = each(0, 5, 12, 13, 26)  // Two corners, an edge, a face and the brick itself.
     letters = "abcdefghijklmnopqrstuvwxyz!"
     for step in 1..=27 {
@@ -82,8 +71,8 @@ test "a padded brick waits for whichever of its 27 bricks is last, even a diagon
 // ## Reimaging
 
 test "replacing a brick marks the deliveries that used it, and no others" {
-  with_row(() => {
-    upload_row()
+  with_empty(short_row, () => {
+    upload_short_row()
     for x in 0..3 { expect send("FETCH {x},0,0\n").starts_with("OK {x + 1} ") }
 
     expect upload("0,0,0", "ABCD", version: 2) == "OK"
@@ -98,8 +87,8 @@ test "replacing a brick marks the deliveries that used it, and no others" {
 }
 
 test "a caller who follows the stale list sees each stale delivery once" {
-  with_row(() => {
-    upload_row()
+  with_empty(short_row, () => {
+    upload_short_row()
     for x in [0, 2] { expect send("FETCH {x},0,0\n").starts_with("OK ") }
 
     expect send("STALE 0\n") == "OK 0"
@@ -113,10 +102,10 @@ test "a caller who follows the stale list sees each stale delivery once" {
 }
 
 test "a late retry neither undoes a reimaging nor marks anything" {
-  with_row(() => {
+  with_empty(short_row, () => {
     expect send("BRICK 0,0,0\n") == "NONE"
     expect upload("0,0,0", "ABCD", version: 2) == "ERR conflict"
-    upload_row()
+    upload_short_row()
     expect upload("0,0,0", "ABCD", version: 2) == "OK"
     expect send("FETCH 0,0,0\n").starts_with("OK 1 ")
 
@@ -130,8 +119,8 @@ test "a late retry neither undoes a reimaging nor marks anything" {
 }
 
 test "when two clients replace a brick at once, only one succeeds" {
-  with_row(() => {
-    upload_row()
+  with_empty(short_row, () => {
+    upload_short_row()
     images = ["ABCD", "WXYZ"]
     replies = simulate(only: [], () => tasks.map(images, image => upload("0,0,0", image, 2, image)))
     expect replies.sorted() == ["ERR conflict", "OK"]
@@ -141,8 +130,8 @@ test "when two clients replace a brick at once, only one succeeds" {
 }
 
 test "a fetch that races a replacement is stale exactly if it got the old samples" {
-  with_row(() => {
-    upload_row()
+  with_empty(short_row, () => {
+    upload_short_row()
     (fetched, replaced) = simulate(
       only: [],
       () => tasks.all(
@@ -162,7 +151,7 @@ test "a fetch that races a replacement is stale exactly if it got the old sample
 // ## Handing out work
 
 test "a waiting caller gets a brick the moment that it's ready" {
-  with_row(() => {
+  with_empty(short_row, () => {
     expect upload("0,0,0", "abcd") == "OK"
     expect next(0, 60) == "NONE"
     expect next(3, 60) == "NONE"
@@ -181,9 +170,9 @@ test "a waiting caller gets a brick the moment that it's ready" {
 }
 
 test "callers who wait together each get a different brick" {
-  with_row(() => {
+  with_empty(short_row, () => {
     (offers, _) = simulate(only: [], () => {
-      tasks.all(() => tasks.map_index(4, i => next(5, 60, "analyst-{i}")), upload_row)
+      tasks.all(() => tasks.map_index(4, i => next(5, 60, "analyst-{i}")), upload_short_row)
     })
 
     expect offers.map(offer => Text(offer.cut_last(' ').1 else offer)).sorted()
@@ -192,7 +181,7 @@ test "callers who wait together each get a different brick" {
 }
 
 test "a brick is offered again when its lease ends, until it's done" {
-  with_row(() => {
+  with_empty(short_row, () => {
     expect upload("0,0,0", "abcd") == "OK"
     expect upload("1,0,0", "efgh") == "OK"
     expect next(0, 5) == "1 0,0,0"
@@ -207,13 +196,12 @@ test "a brick is offered again when its lease ends, until it's done" {
 }
 
 test "a lease and a finished brick both outlast a power failure" {
-  with_row(() => {
-    upload_row()
+  with_empty(short_row, () => {
+    upload_short_row()
     expect next(0, 600, "before") == "1 0,0,0"
     expect next(0, 600, "before") == "2 1,0,0"
     expect send("DONE 1\n", "before") == "OK"
-    power_loss()
-    start(row_flags())
+    restart(:power_loss)
     expect [next(0, 6000), next(0, 6000)] == ["3 2,0,0", "NONE"]
 
     move_clock(10m)
@@ -222,7 +210,7 @@ test "a lease and a finished brick both outlast a power failure" {
 }
 
 test "callers who wait for the same lease to end don't both get its brick" {
-  with_row(() => {
+  with_empty(short_row, () => {
     expect upload("0,0,0", "abcd") == "OK"
     expect upload("1,0,0", "efgh") == "OK"
     expect next(0, 2) == "1 0,0,0"
@@ -232,7 +220,7 @@ test "callers who wait for the same lease to end don't both get its brick" {
 }
 
 test "a caller whose offer races a replacement gets a brick, and the new samples are analyzed" {
-  with_row(() => {
+  with_empty(short_row, () => {
     expect upload("0,0,0", "abcd") == "OK"
     expect upload("1,0,0", "efgh") == "OK"
     (offer, replaced) = simulate(
@@ -253,8 +241,8 @@ test "a caller whose offer races a replacement gets a brick, and the new samples
 }
 
 test "a brick is offered again when finishing it races a replacement, whichever comes first" {
-  with_row(() => {
-    upload_row()
+  with_empty(short_row, () => {
+    upload_short_row()
     expect next(0, 600) == "1 0,0,0"
     (done, replaced) = simulate(
       only: [],
@@ -264,13 +252,13 @@ test "a brick is offered again when finishing it races a replacement, whichever 
       ),
     )
     expect replaced == "OK" and (done == "OK" or done == "ERR stale")
-    expect send("NEXT 0 600\n") == "OK 2 0,0,0 0,0,0 5,1,1 5 {checksum("ABCDe")}\nABCDe"
+    expect send("NEXT 0 600\n") == short_row.delivery(2, 0, "ABCDe")
   })
 }
 
 test "reimaging offers the affected bricks again, whether they were done or leased" {
-  with_row(() => {
-    upload_row()
+  with_empty(short_row, () => {
+    upload_short_row()
     for x in 0..3 { expect next(0, 600) == "{x + 1} {x},0,0" }
 
     expect send("DONE 1\n") == "OK"
@@ -281,25 +269,25 @@ test "reimaging offers the affected bricks again, whether they were done or leas
 }
 
 test "a caller who left while waiting isn't leased a brick" {
-  with_row(() => {
+  with_empty(short_row, () => {
     expect next(600, 600, "gone") == ""
     close("gone")
-    upload_row()
+    upload_short_row()
     expect next(0, 600) == "1 0,0,0"
   })
 }
 
 test "a caller who left with a second NEXT on the way isn't leased a brick" {
-  with_row(() => {
+  with_empty(short_row, () => {
     expect send("NEXT 600 600\nNEXT 600 600\n", "gone") == ""
     close("gone")
-    upload_row()
+    upload_short_row()
     expect next(0, 600) == "1 0,0,0"
   })
 }
 
 type SentAhead = long_wait | short_wait | no_wait | fetch | suggest | status | upload
-type Backlog = List<SentAhead> where 1 <= it.size <= 8
+type RequestsAhead = List<SentAhead> where 1 <= it.size <= 8
 
 table line_of(request: SentAhead) -> Text {
   :long_wait  => "NEXT 600 600\n"
@@ -312,28 +300,19 @@ table line_of(request: SentAhead) -> Text {
 }
 
 test "whatever a caller sent before it left, bricks that are ready later go to others" (
-  backlog: Backlog,
+  requests: RequestsAhead,
 ) {
-  with_row(() => {
-    _ = write_bytes("gone", backlog.map(line_of).join(""), 1s)
+  with_empty(short_row, () => {
+    _ = write_bytes("gone", requests.map(line_of).join(""), 1s)
     close("gone")
-    upload_row()
+    upload_short_row()
     for x in 0..3 { expect next(0, 600) == "{x + 1} {x},0,0" }
   })
 }
 
-// The volume is one brick, which is too large to be sent to a caller who isn't reading.
-fn slab_flags() -> List<Text> { flags("256,256,4", "256,256,4", "0,0,0") }
-
-fn slab(letter: Str) -> Text { letter.repeat(256 * 256 * 4) }
-
-fn slab_delivery(id: Int, letter: Str) -> Text {
-  samples = slab(letter)
-  "OK {id} 0,0,0 0,0,0 256,256,4 {samples.size} {checksum(samples)}\n{samples}"
-}
-
+// The volume is one slab. It's leased as delivery 1 to the connection "stuck", which isn't reading.
 fn with_stuck_caller(lease_seconds: Int, scenario: fn()) {
-  scenarios.run(main, settings: slab_flags(), () => {
+  with_empty(slabs(1), () => {
     expect next(600, lease_seconds, "stuck") == ""
     expect upload("0,0,0", slab("a"), connection: "microscope") == "OK"
     expect next(0, 600, "other") == "NONE"
@@ -348,10 +327,7 @@ test "however the sending of a brick fails, it's soon offered again" {
     match each(Mishap.all) {
       :hangs_up => close("stuck")
       :stops_reading => wait(2m)
-      :shutdown => {
-        send_sigterm()
-        start(slab_flags())
-      }
+      :shutdown => restart(:sigterm)
     }
 
     wait(11s)
@@ -381,7 +357,7 @@ fn hang_up_during(fault: scenarios.DiskFault, duration: Duration) {
 test "a brick that wasn't sent during a disk fault is offered again soon after the fault" {
   with_stuck_caller(604800, () => {
     hang_up_during(each(:full, :error), each(10ms, 2s, 2m))
-    expect send("NEXT 60 600\n", "analyst") == slab_delivery(1, "a")
+    expect send("NEXT 60 600\n", "analyst") == slabs(1).delivery(1, 0, slab("a"))
   })
 }
 
@@ -395,7 +371,7 @@ test "taking back an offer after a disk fault doesn't end a lease on newer sampl
     hang_up_during(fault, 2s)
     if fault is :full { wait(1s) }  // The store looks for room once a second.
     expect upload("0,0,0", slab("b"), version: 2) == "OK"
-    expect send("NEXT 0 600\n") == slab_delivery(2, "b")
+    expect send("NEXT 0 600\n") == slabs(1).delivery(2, 0, slab("b"))
     expect_no_offer()
   })
 }
@@ -491,8 +467,8 @@ test "whichever write fails, an unsent brick is offered again unless a racing DO
 }
 
 test "whichever write fails, a caller who is refused a brick isn't left with its lease" {
-  with_row(() => {
-    upload_row()
+  with_empty(short_row, () => {
+    upload_short_row()
     offers = with_failing_writes(() => tasks.map_index(3, i => next(0, 604800, "analyst-{i}")))
     for _ in 0..offers.count(offer => offer == "ERR down") { expect next(0, 600).ends_with(",0,0") }
 
@@ -501,8 +477,7 @@ test "whichever write fails, a caller who is refused a brick isn't left with its
 }
 
 test "every brick that wasn't sent during a fault comes back, even if a shutdown follows at once" {
-  settings = flags("768,256,4", "256,256,4", "0,0,0")
-  scenarios.run(main, settings: settings.map(word => word[..]), () => {
+  with_empty(slabs(3), () => {
     for x in 0..3 { expect next(600, 604800, "stuck-{x}") == "" }
     for x in 0..3 {
       expect upload("{x},0,0", slab("a"), connection: "microscope") == "OK"
@@ -512,17 +487,14 @@ test "every brick that wasn't sent during a fault comes back, even if a shutdown
     tasks.each_index(3, x => close("stuck-{x}"))
     wait(2500ms)
     set_disk_fault(:ok)
-    if each(false, true) {
-      send_sigterm()
-      start(settings)
-    }
+    if each(false, true) { restart(:sigterm) }
 
     for x in 0..3 { expect next(60, 600) == "{x + 1} {x},0,0" }
   })
 }
 
 test "a shutdown answers a waiting caller" {
-  with_row(() => {
+  with_empty(short_row, () => {
     (offer, _) = tasks.all(
       () => next(600, 600),
       () => {
@@ -537,7 +509,7 @@ test "a shutdown answers a waiting caller" {
 // ## Progress
 
 test "suggestions and the status follow the uploads" {
-  with_row(() => {
+  with_empty(short_row, () => {
     expect send("STATUS\n") == "OK bricks=3 arrived=0 unfinished=0 deliveries=0 stale=0 withdrawn=0"
     expect upload("2,0,0", "ij") == "OK"
     expect send("SUGGEST 5\n") == "OK 2\n1,0,0 1\n0,0,0 0"
@@ -553,8 +525,8 @@ test "suggestions and the status follow the uploads" {
 // Each `simulate` here runs many times, with a crash, a power failure, a full disk or a failed sync
 // at each write in turn.
 test "whatever fails, a replacement happens whole or not at all, and a confirmed one is kept" {
-  with_row(() => {
-    upload_row()
+  with_empty(short_row, () => {
+    upload_short_row()
     expect next(0, 600, "analyst") == "1 0,0,0"
     expect send("DONE 1\n", "analyst") == "OK"
     reply = simulate(() => upload("0,0,0", "ABCD", 2, "microscope"))
@@ -562,17 +534,17 @@ test "whatever fails, a replacement happens whole or not at all, and a confirmed
 
     if send("BRICK 0,0,0\n") == "OK 2 {checksum("ABCD")}" {
       expect send("STALE 0\n") == "OK 1\n1 1 0,0,0"
-      expect send("NEXT 0 600\n") == "OK 2 0,0,0 0,0,0 5,1,1 5 {checksum("ABCDe")}\nABCDe"
+      expect send("NEXT 0 600\n") == short_row.delivery(2, 0, "ABCDe")
     } else {
       expect reply != "OK"
       expect send("STALE 0\n") == "OK 0"
-      expect send("FETCH 0,0,0\n") == "OK 1 0,0,0 0,0,0 5,1,1 5 {checksum("abcde")}\nabcde"
+      expect send("FETCH 0,0,0\n") == short_row.delivery(1, 0, "abcde")
     }
   })
 }
 
 test "whatever fails, a brick that was served can go stale, and is offered until it's done" {
-  with_row(() => {
+  with_empty(short_row, () => {
     expect upload("0,0,0", "abcd", connection: "microscope") == "OK"
     expect upload("1,0,0", "efgh", connection: "microscope") == "OK"
     offer = simulate(() => next(0, 5, "analyst"))
@@ -586,17 +558,16 @@ test "whatever fails, a brick that was served can go stale, and is offered until
 }
 
 test "whatever fails, a retry isn't confirmed before the upload that it repeats is safe" {
-  with_row(() => {
+  with_empty(short_row, () => {
     replies = simulate(() => tasks.map_index(2, i => upload("0,0,0", "abcd", 1, "try-{i}")))
-    power_loss()
-    start(row_flags())
+    restart(:power_loss)
     expect send("BRICK 0,0,0\n") == "OK 1 {checksum("abcd")}" or not replies.has("OK")
   })
 }
 
 test "callers who fetch a brick while its delivery is still being saved share that delivery" {
-  with_row(() => {
-    upload_row()
+  with_empty(short_row, () => {
+    upload_short_row()
     set_disk_fault(:slow(1s))
     replies = simulate(only: [], () => tasks.map_index(3, i => send("FETCH 2,0,0\n", "caller-{i}")))
     for reply in replies {
@@ -606,8 +577,8 @@ test "callers who fetch a brick while its delivery is still being saved share th
 }
 
 test "on a full disk nothing is served unrecorded, and uploads work again once there's room" {
-  with_row(() => {
-    upload_row()
+  with_empty(short_row, () => {
+    upload_short_row()
     expect send("FETCH 0,0,0\n").starts_with("OK 1 ")
 
     set_disk_fault(:full)
@@ -621,17 +592,17 @@ test "on a full disk nothing is served unrecorded, and uploads work again once t
 }
 
 test "a server that's restarted on a full disk serves the deliveries that it has recorded" {
-  with_row(() => {
-    upload_row()
+  with_empty(short_row, () => {
+    upload_short_row()
     expect send("FETCH 0,0,0\n", "before").starts_with("OK 1 ")
 
     set_disk_fault(:full)
     expect upload("0,0,0", "ABCD", 2, "before") == "ERR down"
     send_sigterm()
     since = checkpoint()
-    start(row_flags())
+    start(short_row.flags())
     expect since.exit_codes() == []
-    expect send("FETCH 0,0,0\n") == "OK 1 0,0,0 0,0,0 5,1,1 5 {checksum("abcde")}\nabcde"
+    expect send("FETCH 0,0,0\n") == short_row.delivery(1, 0, "abcde")
     expect send("FETCH 1,0,0\n") == "ERR down"
 
     set_disk_fault(:ok)
@@ -657,15 +628,13 @@ fn main_with_faulty_reads() -> u8 {
   0
 }
 
-fn restart_row(is_readable: Bool) {
-  send_sigterm()
-  start(row_flags() + ["UNREADABLE={if is_readable { 0 } else { 1 }}"])
-}
+fn restart_with_reads(are_failing: Bool) { start(["UNREADABLE={if are_failing { 1 } else { 0 }}"]) }
 
 fn with_unreadable_row(scenario: fn()) {
-  scenarios.run(main_with_faulty_reads, settings: row_flags(), () => {
-    upload_row()
-    restart_row(is_readable: false)
+  flags = short_row.flags()
+  scenarios.run(main_with_faulty_reads, settings: flags.map(word => word[..]), () => {
+    upload_short_row()
+    restart_with_reads(are_failing: true)
     scenario()
   })
 }
@@ -673,8 +642,8 @@ fn with_unreadable_row(scenario: fn()) {
 test "a caller is told if the samples stay unreadable" {
   with_unreadable_row(() => {
     expect send("FETCH 0,0,0\n", "before") == "ERR down"
-    restart_row(is_readable: true)
-    expect send("FETCH 0,0,0\n") == "OK 1 0,0,0 0,0,0 5,1,1 5 {checksum("abcde")}\nabcde"
+    restart_with_reads(are_failing: false)
+    expect send("FETCH 0,0,0\n") == short_row.delivery(1, 0, "abcde")
   })
 }
 
@@ -689,7 +658,7 @@ test "a brick that couldn't be read doesn't stay leased to the caller who was re
   with_unreadable_row(() => {
     for _ in 0..3 { expect next(0, 604800, "refused") == "ERR down" }
 
-    restart_row(is_readable: true)
+    restart_with_reads(are_failing: false)
     wait(10s)
     for x in 0..3 { expect next(0, 600) == "{x + 1} {x},0,0" }
   })
@@ -698,11 +667,9 @@ test "a brick that couldn't be read doesn't stay leased to the caller who was re
 // ## Connections, starting and stopping
 
 test "a line that isn't a request closes the connection, and nothing after it is run" {
-  with_row(() => {
+  with_empty(short_row, () => {
     line = each("HELLO", "UPLOAD 0,0,0 1 33554433 {checksum("")}", "x".repeat(300))
-    reply = write_bytes("stranger", "{line}\nUPLOAD 2,0,0 1 2 {checksum("IJ")}\nIJ", 1s)
-    expect reply.bytes() == "ERR syntax\n"
-    expect reply.is_closed()
+    expect_syntax_error("{line}\nUPLOAD 2,0,0 1 2 {checksum("IJ")}\nIJ")
     expect upload("2,0,0", "ij") == "OK"
   })
 }
@@ -710,27 +677,29 @@ test "a line that isn't a request closes the connection, and nothing after it is
 test "the server doesn't start with an impossible layout" {
   scenarios.run(main, autostart: false, () => {
     since = checkpoint()
-    start(each(flags("10,1,1", "4,1,1", "5,0,0"), flags("10,1", "4,1,1", "1,0,0")))
+    wide_border = Volume { ..short_row, border: [5, 0, 0] }.flags()
+    two_axes = short_row.flags().map(word => word.replace("10,1,1", "10,1"))
+    start(each(wide_border, two_axes))
     expect since.exit_codes() == [2]
   })
 }
 
 test "the layout can be corrected until the first brick arrives" {
-  scenarios.run(main, settings: flags("99,1,1", "5,1,1", "1,0,0"), () => {
+  with_empty(Volume { ..row(99), brick: [5, 1, 1] }, () => {
     send_sigterm()
-    start(row_flags())
+    start(short_row.flags())
     expect upload("0,0,0", "abcd") == "OK"
 
     send_sigterm()
     since = checkpoint()
-    start(flags("10,1,1", "4,1,1", "2,0,0"))
+    start(Volume { ..short_row, border: [2, 0, 0] }.flags())
     expect since.exit_codes() == [2]
     expect since.was_logged("border=1,0,0")
   })
 }
 
 test "a shutdown doesn't wait for an idle client" {
-  with_row(() => {
+  with_empty(short_row, () => {
     expect upload("0,0,0", "abcd") == "OK"
     since = checkpoint()
     send_sigterm()

@@ -2,8 +2,8 @@
 // the whole volume and works everything out from single samples.
 import random
 import server/scenarios { move_clock, power_loss, set_disk_fault, start, write_bytes }
-import ./client { checksum, flags, send, upload, upload_auto }
-import ./main
+import ./client { checksum, send, upload, upload_auto }
+import ./harness { Volume, restart, show, with_empty }
 import ./specimen { Point, Specimen }
 
 with scenarios
@@ -25,8 +25,6 @@ type Model {
   withdrawals: Map<Text, Pulled> = Map(),
   hour: Int = 0,
 }
-
-fn show(point: Point) -> Text { "{point[0]},{point[1]},{point[2]}" }
 
 fn listing(lines: [Text]) -> Text { (["OK {lines.size}"] + lines).join("\n") }
 
@@ -245,18 +243,12 @@ fn Model.check_status(self) {
       + "deliveries={@served.size} stale={stale} withdrawn={withdrawn}"
 }
 
-fn restart(settings: [Text]) {
-  power_loss()
-  scenarios.close("client")
-  start(settings)
-}
-
 // A full disk refuses a brick, and all that needs nothing saved goes on working.
-fn Model.fill_disk(edit self, brick: Point, restarts: Bool, settings: [Text]) {
+fn Model.fill_disk(edit self, brick: Point, restarts: Bool) {
   set_disk_fault(:full)
   version = (@versions.get(brick) else 0) + 1
   expect upload(show(brick), @whole.brick_bytes(brick), version) == "ERR down"
-  if restarts { restart(settings) }
+  if restarts { restart(:power_loss) }
 
   @check_status()
   @check_staleness()
@@ -265,7 +257,7 @@ fn Model.fill_disk(edit self, brick: Point, restarts: Bool, settings: [Text]) {
   for served in @served.filter(it => not it.is_stale) { @fetch(served.brick) }
 
   set_disk_fault(:ok)
-  restart(settings)
+  restart(:power_loss)
 }
 
 type Shape = cube | sheet | rod | no_border
@@ -308,11 +300,17 @@ fn Model.name(self, n: u8) -> Text { "w{n % (@withdrawals.size + 1)}" }
 // reaches bricks that are ready.
 fn play(shape: Shape, seed: u8, head_start: u8, actions: [Action]) {
   whole = specimen_of(shape)
-  settings = flags(show(whole.size), show(whole.brick), show(whole.border), whole.sample_bytes)
+  volume = Volume {
+    size: whole.size,
+    brick: whole.brick,
+    border: whole.border,
+    sample_bytes: whole.sample_bytes,
+  }
+
   var bricks = whole.bricks(), rng = random.new(seed), model = Model { whole }
   rng.shuffle(edit bricks)
 
-  scenarios.run(main.main, settings: settings.map(word => word[..]), () => {
+  with_empty(volume, () => {
     for brick in bricks.first_items(head_start) { model.upload(brick) }
 
     for action in actions {
@@ -334,9 +332,9 @@ fn play(shape: Shape, seed: u8, head_start: u8, actions: [Action]) {
         :clock_back => model.move_clock(-1)
         :power_loss => {
           model.check_status()
-          restart(settings)
+          restart(:power_loss)
         }
-        :full_disk(n, restarts) => model.fill_disk(bricks[n % bricks.size], restarts, settings)
+        :full_disk(n, restarts) => model.fill_disk(bricks[n % bricks.size], restarts)
       }
     }
 

@@ -3,44 +3,27 @@ import tasks
 import server/scenarios {
   checkpoint, close, kill, power_loss, set_disk_fault, start, wait, write_bytes,
 }
-import ./client { checksum, flags, next, send, upload, upload_auto }
-import ./main
+import ./client { checksum, expect_brick, expect_syntax_error, next, send, upload, upload_auto }
+import ./harness { restart, row, with_empty }
 
 with scenarios
 
-fn row_flags() -> List<Text> { flags("12,1,1", "4,1,1", "1,0,0") }
-
-fn with_row(scenario: fn()) { scenarios.run(main.main, settings: row_flags(), scenario) }
-
-fn kill_and_restart() {
-  kill()
-  close("client")
-  start(row_flags())
-}
+// The tests image it as "abcd", "efgh" and "ijkl".
+const three_bricks = row(12)
 
 fn withdraw(name: Str, brick: Str) {
   expect send("WITHDRAW {name} {brick} {brick}\n") == "OK {brick} {brick} covered=1 remaining=1"
 }
 
-fn expect_brick(brick: Str, version: Int, samples: Str) {
-  expect send("BRICK {brick}\n") == "OK {version} {checksum(samples)}"
-}
-
-// The reply that delivers a brick of the row.
-fn delivery(id: Int, x: Int, samples: Str) -> Text {
-  region = "{max(4 * x - 1, 0)},0,0 {samples.size},1,1"
-  "OK {id} {x},0,0 {region} {samples.size} {checksum(samples)}\n{samples}"
-}
-
 // ## One session, in stages
 
-fn send_missing_bricks() {
+fn upload_and_lease_all() {
   expect upload_auto("0,0,0", "abcd") == "OK"
   expect upload_auto("1,0,0", "efgh") == "OK"
   expect upload("2,0,0", "ijkl", version: 1) == "OK"
   expect_brick("1,0,0", 1, "efgh")
   for x, samples in ["abcde", "defghi", "hijkl"] {
-    expect send("NEXT 0 600\n") == delivery(x + 1, x, samples)
+    expect send("NEXT 0 600\n") == three_bricks.delivery(x + 1, x, samples)
   }
 }
 
@@ -73,7 +56,7 @@ fn reimage_for_a_waiting_caller() {
       expect upload_auto("2,0,0", "IJKL") == "OK"
     },
   )
-  expect offer == delivery(4, 1, "defghI")
+  expect offer == three_bricks.delivery(4, 1, "defghI")
   expect checkpoint().at - since.at < 2500
   for name in ["fold", "blur"] { expect send("WITHDRAWAL {name}\n").ends_with(" remaining=0") }
 
@@ -81,26 +64,25 @@ fn reimage_for_a_waiting_caller() {
 }
 
 fn mix_numbers_and_auto() {
-  kill_and_restart()
+  restart(:kill)
   expect_brick("2,0,0", 2, "IJKL")
   expect upload("2,0,0", "MNOP", version: 3) == "OK"
   withdraw("tear", "2,0,0")
   expect upload_auto("2,0,0", "QRST") == "OK"
   expect_brick("2,0,0", 4, "QRST")
-  expect send("FETCH 2,0,0\n") == delivery(5, 2, "hQRST")
+  expect send("FETCH 2,0,0\n") == three_bricks.delivery(5, 2, "hQRST")
   expect send("DELIVERY 1\n") == "OK 0,0,0 current"
 }
 
 fn send_other_words() {
   for word in ["AUTO", "next", "0", "Auto", "auto1"] {
-    reply = write_bytes(word, "UPLOAD 0,0,0 {word} 4 {checksum("abcd")}\nabcd", 1s)
-    expect reply.bytes() == "ERR syntax\n" and reply.is_closed()
+    expect_syntax_error("UPLOAD 0,0,0 {word} 4 {checksum("abcd")}\nabcd")
   }
 }
 
 test "the server numbers missing and withdrawn bricks, and replaces no others" {
-  with_row(() => {
-    send_missing_bricks()
+  with_empty(three_bricks, () => {
+    upload_and_lease_all()
     send_bricks_that_have_arrived()
     send_bad_images_of_a_withdrawn_brick()
     reimage_for_a_waiting_caller()
@@ -112,8 +94,8 @@ test "the server numbers missing and withdrawn bricks, and replaces no others" {
 // ## Late retries
 
 test "a retry doesn't bring back withdrawn images, though their next number does" {
-  with_row(() => {
-    send_missing_bricks()
+  with_empty(three_bricks, () => {
+    upload_and_lease_all()
     withdraw("fold", "0,0,0")
     expect upload_auto("0,0,0", "abcd") == "ERR withdrawn"
     expect send("BRICK 0,0,0\n") == "WITHDRAWN 1"
@@ -126,7 +108,7 @@ test "a retry doesn't bring back withdrawn images, though their next number does
 }
 
 test "a retry doesn't bring back any earlier version, however that was sent or replaced" {
-  with_row(() => {
+  with_empty(three_bricks, () => {
     expect upload_auto("0,0,0", "abcd") == "OK"
     withdraw("fold", "0,0,0")
     expect upload_auto("0,0,0", "ABCD") == "OK"
@@ -136,7 +118,7 @@ test "a retry doesn't bring back any earlier version, however that was sent or r
     earlier = each("abcd", "ABCD", "wxyz")
     expect upload_auto("0,0,0", earlier) == "ERR conflict"
     withdraw("blur", "0,0,0")
-    kill_and_restart()
+    restart(:kill)
     expect upload_auto("0,0,0", earlier) == "ERR conflict"
     expect send("BRICK 0,0,0\n") == "WITHDRAWN 4"
     expect upload("0,0,0", earlier, version: 5) == "OK"
@@ -144,7 +126,7 @@ test "a retry doesn't bring back any earlier version, however that was sent or r
 }
 
 test "a refused upload that's retried can end a withdrawal, and a number then replaces it" {
-  with_row(() => {
+  with_empty(three_bricks, () => {
     expect upload_auto("0,0,0", "abcd") == "OK"
     expect upload_auto("0,0,0", "wxyz") == "ERR conflict"
     withdraw("a", "0,0,0")
@@ -157,8 +139,8 @@ test "a refused upload that's retried can end a withdrawal, and a number then re
 }
 
 test "samples are new to a brick if they were only refused, or only another brick has had them" {
-  with_row(() => {
-    send_missing_bricks()
+  with_empty(three_bricks, () => {
+    upload_and_lease_all()
     expect upload("1,0,0", "EFGH", version: 2) == "OK"
     expect upload_auto("0,0,0", "ABCD") == "ERR conflict"
     withdraw("fold", "0,0,0")
@@ -180,7 +162,7 @@ fn race_for_version(version: Int) {
 }
 
 test "when eight senders image a missing or a withdrawn brick at once, only one succeeds" {
-  with_row(() => {
+  with_empty(three_bricks, () => {
     // On a slow disk, the others all come while the first is still being saved.
     if each(false, true) { set_disk_fault(:slow(200ms)) }
     simulate(only: [], () => {
@@ -192,8 +174,8 @@ test "when eight senders image a missing or a withdrawn brick at once, only one 
 }
 
 test "new images that race a restoring don't replace the restored brick" {
-  with_row(() => {
-    send_missing_bricks()
+  with_empty(three_bricks, () => {
+    upload_and_lease_all()
     withdraw("fold", "0,0,0")
     (reply, fetched) = simulate(
       only: [],
@@ -206,15 +188,15 @@ test "new images that race a restoring don't replace the restored brick" {
       ),
     )
 
-    expect (reply == "OK" and fetched == delivery(4, 0, "ABCDe"))
-      or (reply == "ERR conflict" and fetched == delivery(4, 0, "abcde"))
+    expect (reply == "OK" and fetched == three_bricks.delivery(4, 0, "ABCDe"))
+      or (reply == "ERR conflict" and fetched == three_bricks.delivery(4, 0, "abcde"))
     expect send("DELIVERY 4\n") == "OK 0,0,0 current"
   })
 }
 
 test "a retry that races a withdrawal leaves the brick withdrawn" {
-  with_row(() => {
-    send_missing_bricks()
+  with_empty(three_bricks, () => {
+    upload_and_lease_all()
     (reply, _) = simulate(only: [], () => {
       tasks.all(() => upload_auto("0,0,0", "abcd", "microscope"), () => withdraw("fold", "0,0,0"))
     })
@@ -227,14 +209,13 @@ test "a retry that races a withdrawal leaves the brick withdrawn" {
 // ## Faults
 
 test "whatever fails, a confirmed reimaging is kept, and its retries add no further version" {
-  with_row(() => {
+  with_empty(three_bricks, () => {
     expect upload_auto("0,0,0", "abcd") == "OK"
     withdraw("fold", "0,0,0")
     close("client")
     replies = simulate(() => tasks.map_index(2, i => upload_auto("0,0,0", "ABCD", "try-{i}")))
     wait(1m)  // An upload whose connection was lost may still be on its way to the disk.
-    power_loss()
-    start(row_flags())
+    restart(:power_loss)
     if replies.has("OK") or send("BRICK 0,0,0\n") != "WITHDRAWN 1" {
       expect_brick("0,0,0", 2, "ABCD")
     }

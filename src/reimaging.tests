@@ -4,20 +4,16 @@ import tasks
 import server/scenarios {
   checkpoint, close, kill, power_loss, send_sigterm, set_disk_fault, start, wait, write_bytes,
 }
-import ./client { checksum, flags, next, send, upload }
-import ./main
+import ./client { checksum, expect_syntax_error, next, send, upload }
+import ./harness { Volume, restart, row, slab, slabs, with_empty }
 
 with scenarios
 
-fn with_server(settings: [Text], scenario: fn()) {
-  scenarios.run(main.main, settings: settings.map(word => word[..]), scenario)
-}
-
-fn row_flags() -> List<Text> { flags("24,1,1", "4,1,1", "1,0,0") }
+const six_bricks = row(24)
 
 // Five bricks of six have arrived. The first four have been handed out, and two of those are done.
-fn with_row(scenario: fn()) {
-  with_server(row_flags(), () => {
+fn with_analysis_under_way(scenario: fn()) {
+  with_empty(six_bricks, () => {
     for x, samples in ["abcd", "efgh", "ijkl", "mnop", "qrst"] {
       expect upload("{x},0,0", samples, connection: "setup") == "OK"
     }
@@ -27,11 +23,6 @@ fn with_row(scenario: fn()) {
 
     scenario()
   })
-}
-
-// The reply that delivers a brick from the middle of the row.
-fn delivery(id: Int, x: Int, samples: Str) -> Text {
-  "OK {id} {x},0,0 {4 * x - 1},0,0 6,1,1 6 {checksum(samples)}\n{samples}"
 }
 
 // ## One session, in stages
@@ -52,7 +43,7 @@ fn reimage_half_of_the_fold() {
   expect upload("2,0,0", "ijkl") == "ERR withdrawn"
   expect upload("2,0,0", "IJKL") == "ERR conflict"
   expect upload("2,0,0", "IJKL", version: 2) == "OK"
-  expect send("NEXT 0 600\n") == delivery(5, 1, "defghI")
+  expect send("NEXT 0 600\n") == six_bricks.delivery(5, 1, "defghI")
   expect next(0, 600) == "NONE"
   expect send("WITHDRAW fold 2,0,0 3,0,0\n") == "OK 2,0,0 3,0,0 covered=2 remaining=1"
   expect send("DELIVERY 5\n") == "OK 1,0,0 current"
@@ -61,9 +52,7 @@ fn reimage_half_of_the_fold() {
 fn withdraw_and_restore_the_blur() {
   expect send("WITHDRAW blur 3,0,0 5,0,0\n") == "OK 3,0,0 5,0,0 covered=2 remaining=2"
   expect send("BRICK 5,0,0\n") == "NONE"
-  kill()
-  close("client")
-  start(row_flags())
+  restart(:kill)
   expect send("WITHDRAWAL blur\n") == "OK 3,0,0 5,0,0 covered=2 remaining=2"
   expect send("RESTORE blur\n") == "OK 3,0,0 5,0,0 covered=2 remaining=0"
   expect send("WITHDRAW blur 3,0,0 5,0,0\n") == "OK 3,0,0 5,0,0 covered=2 remaining=0"
@@ -82,9 +71,9 @@ fn restore_the_fold_for_a_waiting_caller() {
       expect send("RESTORE fold\n") == "OK 2,0,0 3,0,0 covered=2 remaining=0"
     },
   )
-  expect offer == delivery(6, 2, "hIJKLm")
+  expect offer == six_bricks.delivery(6, 2, "hIJKLm")
   expect checkpoint().at - since.at < 2500
-  expect send("NEXT 0 600\n", "analyst") == delivery(7, 3, "Lmnopq")
+  expect send("NEXT 0 600\n", "analyst") == six_bricks.delivery(7, 3, "Lmnopq")
   expect send("STATUS\n") == final_status
 }
 
@@ -93,16 +82,15 @@ fn send_bad_requests() {
   expect send("WITHDRAW x 5,0,0 6,0,0\n") == "ERR outside"
   expect send("RESTORE x\n") == "ERR unknown"
   expect send("WITHDRAWAL Fold\n") == "ERR unknown"
-  for i, line in ["WITHDRAW x 3,0,0 2,0,0", "WITHDRAW a_b 0,0,0 0,0,0", "WITHDRAW x 9,0,0 8,0,0"] {
-    reply = write_bytes("stranger-{i}", "{line}\n", 1s)
-    expect reply.bytes() == "ERR syntax\n" and reply.is_closed()
+  for line in ["WITHDRAW x 3,0,0 2,0,0", "WITHDRAW a_b 0,0,0 0,0,0", "WITHDRAW x 9,0,0 8,0,0"] {
+    expect_syntax_error("{line}\n")
   }
 
   expect send("STATUS\n") == final_status
 }
 
 test "overlapping regions are withdrawn, partly reimaged and restored" {
-  with_row(() => {
+  with_analysis_under_way(() => {
     withdraw_the_fold()
     reimage_half_of_the_fold()
     withdraw_and_restore_the_blur()
@@ -114,7 +102,7 @@ test "overlapping regions are withdrawn, partly reimaged and restored" {
 // ## Withdrawing
 
 test "a bad upload of a withdrawn brick gets its usual refusal, and ends no hold" {
-  with_row(() => {
+  with_analysis_under_way(() => {
     withdraw_the_fold()
     expect upload("2,0,0", "IJK", version: 2) == "ERR size"
     expect send("UPLOAD 2,0,0 1 4 {checksum("ijkl")}\nijXl") == "ERR checksum"
@@ -124,16 +112,16 @@ test "a bad upload of a withdrawn brick gets its usual refusal, and ends no hold
 }
 
 test "a withdrawal never holds a brick that arrives later, even if it's repeated" {
-  with_row(() => {
+  with_analysis_under_way(() => {
     expect send("WITHDRAW gap 5,0,0 5,0,0\n") == "OK 5,0,0 5,0,0 covered=0 remaining=0"
     expect upload("5,0,0", "uvwx") == "OK"
     expect send("WITHDRAW gap 5,0,0 5,0,0\n") == "OK 5,0,0 5,0,0 covered=0 remaining=0"
-    expect send("FETCH 4,0,0\n") == delivery(5, 4, "pqrstu")
+    expect send("FETCH 4,0,0\n") == six_bricks.delivery(5, 4, "pqrstu")
   })
 }
 
 test "a box is refused for being outside, then too large, then not the one that its name has" {
-  with_server(flags("200,101,1", "1,1,1", "1,1,0"), () => {
+  with_empty(Volume { size: [200, 101, 1], brick: [1, 1, 1], border: [1, 1, 0] }, () => {
     expect send("WITHDRAW a 0,0,0 199,99,0\n") == "OK 0,0,0 199,99,0 covered=0 remaining=0"
     for last in ["200,100,0", "199,101,0", "199,100,1", "1048576,1048576,1048576"] {
       expect send("WITHDRAW a 0,0,0 {last}\n") == "ERR outside"
@@ -147,21 +135,21 @@ test "a box is refused for being outside, then too large, then not the one that 
 }
 
 test "a box may have 20,000 bricks and no more, whatever its shape" {
-  with_server(flags("60,60,200", "1,1,1", "0,0,0"), () => {
+  with_empty(Volume { size: [60, 60, 200], brick: [1, 1, 1], border: [0, 0, 0] }, () => {
     expect send("WITHDRAW a 1,2,3 20,26,42\n") == "OK 1,2,3 20,26,42 covered=0 remaining=0"
     expect send("WITHDRAW b 1,1,3 3,59,115\n") == "ERR size"  // 3 × 59 × 113 is 20,001.
   })
 }
 
 test "a withdrawn brick still fixes the layout" {
-  with_server(row_flags(), () => {
+  with_empty(six_bricks, () => {
     expect upload("0,0,0", "abcd") == "OK"
     expect send("WITHDRAW only 0,0,0 0,0,0\n") == "OK 0,0,0 0,0,0 covered=1 remaining=1"
     expect send("STATUS\n").contains(" arrived=0 ")
 
     send_sigterm()
     since = checkpoint()
-    start(flags("24,1,1", "4,1,1", "2,0,0"))
+    start(Volume { ..six_bricks, border: [2, 0, 0] }.flags())
     expect since.exit_codes() == [2]
   })
 }
@@ -169,10 +157,10 @@ test "a withdrawn brick still fixes the layout" {
 // ## Coming back
 
 test "restoring offers a brick again under a new id, whether it was done or leased" {
-  with_row(() => {
+  with_analysis_under_way(() => {
     withdraw_the_fold()
     expect send("RESTORE fold\n") == "OK 2,0,0 3,0,0 covered=2 remaining=0"
-    expect send("NEXT 0 600\n") == delivery(5, 1, "defghi")
+    expect send("NEXT 0 600\n") == six_bricks.delivery(5, 1, "defghi")
     expect [next(0, 600), next(0, 600), next(0, 600)] == ["6 2,0,0", "7 3,0,0", "NONE"]
     expect send("DONE 2\n") == "ERR stale"
     expect upload("2,0,0", "ijkl") == "OK"
@@ -180,7 +168,7 @@ test "restoring offers a brick again under a new id, whether it was done or leas
 }
 
 test "a repeated RESTORE ends no lease, and lifts no later withdrawal's hold" {
-  with_row(() => {
+  with_analysis_under_way(() => {
     restored = "OK 2,0,0 3,0,0 covered=2 remaining=0"
     withdraw_the_fold()
     expect send("RESTORE fold\n") == restored
@@ -197,7 +185,7 @@ test "a repeated RESTORE ends no lease, and lifts no later withdrawal's hold" {
 }
 
 test "new images end every hold on a brick, and only a later withdrawal can hold them" {
-  with_row(() => {
+  with_analysis_under_way(() => {
     for name in ["a", "b"] { expect send("WITHDRAW {name} 2,0,0 2,0,0\n").ends_with("=1") }
 
     expect upload("2,0,0", "IJKL", version: 2) == "OK"
@@ -206,7 +194,7 @@ test "new images end every hold on a brick, and only a later withdrawal can hold
     for name in ["a", "b"] { expect send("WITHDRAWAL {name}\n").ends_with(" remaining=0") }
 
     expect send("RESTORE c\n").ends_with(" remaining=0")
-    expect send("FETCH 2,0,0\n") == delivery(5, 2, "hIJKLm")
+    expect send("FETCH 2,0,0\n") == six_bricks.delivery(5, 2, "hIJKLm")
   })
 }
 
@@ -229,7 +217,7 @@ fn cube(side: Int, from: Int) -> List<Text> {
 
 test "reimaging a withdrawn cube costs one analysis of each brick that touches it" {
   set_time_limit(120s)
-  with_server(flags("10,10,10", "1,1,1", "1,1,1"), () => {
+  with_empty(Volume { size: [10, 10, 10], brick: [1, 1, 1], border: [1, 1, 1] }, () => {
     for brick in cube(10, from: 0) { expect upload(brick, "a") == "OK" }
 
     expect analyze_all() == 1000
@@ -253,7 +241,7 @@ test "reimaging a withdrawn cube costs one analysis of each brick that touches i
 // ## Callers who act at the same time
 
 test "a brick that's asked for during a withdrawal is either refused or marked" {
-  with_row(() => {
+  with_analysis_under_way(() => {
     expect upload("5,0,0", "uvwx") == "OK"
     (request, refusal) = each(("FETCH 4,0,0\n", "ERR waiting"), ("NEXT 0 600\n", "NONE"))
     (reply, withdrawn) = simulate(
@@ -263,16 +251,16 @@ test "a brick that's asked for during a withdrawal is either refused or marked" 
     expect withdrawn == "OK 5,0,0 5,0,0 covered=1 remaining=1"
 
     marked = send("DELIVERY 5\n")
-    expect (reply == delivery(5, 4, "pqrstu") and marked == "OK 4,0,0 stale")
+    expect (reply == six_bricks.delivery(5, 4, "pqrstu") and marked == "OK 4,0,0 stale")
       or (reply == refusal and marked is "OK 4,0,0 stale" | "ERR unknown")
     expect next(0, 600) == "NONE"
   })
 }
 
 test "a delivery goes stale while it's being sent, and isn't offered again when the sending fails" {
-  with_server(flags("256,256,4", "256,256,4", "0,0,0"), () => {
+  with_empty(slabs(1), () => {
     expect next(600, 600, "stuck") == ""
-    expect upload("0,0,0", "a".repeat(256 * 256 * 4)) == "OK"
+    expect upload("0,0,0", slab("a")) == "OK"
     expect send("DELIVERY 1\n") == "OK 0,0,0 current"
     expect send("WITHDRAW slab 0,0,0 0,0,0\n") == "OK 0,0,0 0,0,0 covered=1 remaining=1"
     expect send("DELIVERY 1\n") == "OK 0,0,0 stale"
@@ -284,7 +272,7 @@ test "a delivery goes stale while it's being sent, and isn't offered again when 
 }
 
 test "when two callers take one name at once, only one box is withdrawn" {
-  with_row(() => {
+  with_analysis_under_way(() => {
     replies = simulate(only: [], () => {
       tasks.map_index(2, x => send("WITHDRAW fold {x},0,0 {x},0,0\n", "caller-{x}"))
     })
@@ -298,7 +286,7 @@ test "when two callers take one name at once, only one box is withdrawn" {
 }
 
 test "in any order, retries leave new images alone, and a restoring leaves other holds" {
-  with_row(() => {
+  with_analysis_under_way(() => {
     withdraw_the_fold()
     replies = simulate(only: [], () => tasks.map_index(5, i => match i {
       0 => upload("2,0,0", "IJKL", 2, "microscope")
@@ -310,7 +298,7 @@ test "in any order, retries leave new images alone, and a restoring leaves other
     expect replies.all(reply => reply.starts_with("OK"))
     expect send("WITHDRAWAL fold\n") == "OK 2,0,0 3,0,0 covered=2 remaining=0"
     expect send("WITHDRAWAL blur\n") == "OK 3,0,0 4,0,0 covered=2 remaining=2"
-    expect send("NEXT 0 600\n") == delivery(5, 1, "defghI")
+    expect send("NEXT 0 600\n") == six_bricks.delivery(5, 1, "defghI")
     expect next(0, 600) == "NONE"
   })
 }
@@ -321,8 +309,7 @@ test "in any order, retries leave new images alone, and a restoring leaves other
 // failed.
 fn fold_after_power_loss() -> List<Text> {
   wait(1m)
-  power_loss()
-  start(row_flags())
+  restart(:power_loss)
   [send("WITHDRAWAL fold\n", "after"), send("STATUS\n", "after")]
 }
 
@@ -332,7 +319,7 @@ const fold_is_withdrawn: List<Text> = [
 ]
 
 test "whatever fails, a withdrawal happens whole or not at all, and a confirmed one is kept" {
-  with_row(() => {
+  with_analysis_under_way(() => {
     reply = simulate(() => send("WITHDRAW fold 2,0,0 3,0,0\n"))
     seen = fold_after_power_loss()
     if seen != fold_is_withdrawn {
@@ -344,7 +331,7 @@ test "whatever fails, a withdrawal happens whole or not at all, and a confirmed 
 }
 
 test "whatever fails, a restoring happens whole or not at all, and a confirmed one is kept" {
-  with_row(() => {
+  with_analysis_under_way(() => {
     expect send("WITHDRAW fold 2,0,0 3,0,0\n").starts_with("OK ")
     replies = simulate(() => tasks.map_index(2, i => send("RESTORE fold\n", "try-{i}")))
     seen = fold_after_power_loss()
@@ -358,7 +345,7 @@ test "whatever fails, a restoring happens whole or not at all, and a confirmed o
 }
 
 test "on a full disk nothing is withdrawn, and the name stays free" {
-  with_row(() => {
+  with_analysis_under_way(() => {
     set_disk_fault(:full)
     expect send("WITHDRAW fold 0,0,0 3,0,0\n") == "ERR down"
     expect send("WITHDRAWAL fold\n") == "ERR unknown"
