@@ -1,8 +1,8 @@
 // Starts and restarts the real main on a simulated network, disk and clock.
 import server/scenarios { connect_to, kill, power_loss, send_sigterm, start }
 import ./client { checksum, upload }
-import ./main
-import ./specimen { Point }
+import ../main
+import ../specimen { Point }
 
 // A server's layout, in samples.
 pub data Volume { size: Point, brick: Point, border: Point, sample_bytes: Int = 1 }

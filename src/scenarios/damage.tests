@@ -1,5 +1,4 @@
-// The store keeps its newest rows in memory, so these tests upload enough for reads to reach the
-// disk, and then make those reads fail.
+// Requests that need samples which can't be read, or are damaged on disk.
 import io
 import random
 import sim
@@ -7,10 +6,53 @@ import tasks
 import server/scenarios {
   checkpoint, read_file_bytes, send_sigterm, set_disk_fault, start, wait, write_bytes, write_file,
 }
-import ./client { checksum, send, upload, upload_auto }
-import ./harness { Volume, restart, slabs, with_empty }
+import ../main { main_with_faulty_reads }
+import ./client { checksum, next, send, upload, upload_auto }
+import ./harness { Volume, restart, short_row, slabs, upload_short_row, with_empty }
 
 with scenarios
+
+// ## Unreadable samples
+
+fn restart_with_reads(are_failing: Bool) { start(["UNREADABLE={if are_failing { 1 } else { 0 }}"]) }
+
+// The whole short row has arrived, and none of its samples can be read.
+fn with_unreadable_row(scenario: fn()) {
+  flags = short_row.flags()
+  scenarios.run(main_with_faulty_reads, settings: flags.map(word => word[..]), () => {
+    upload_short_row()
+    restart_with_reads(are_failing: true)
+    scenario()
+  })
+}
+
+test "a caller is told if the samples stay unreadable" {
+  with_unreadable_row(() => {
+    expect send("FETCH 0,0,0\n", "before") == "ERR down"
+    restart_with_reads(are_failing: false)
+    expect send("FETCH 0,0,0\n") == short_row.delivery(1, 0, "abcde")
+  })
+}
+
+test "a sender is told if the samples that it would replace are unreadable" {
+  with_unreadable_row(() => {
+    expect upload("0,0,0", "ABCD", version: 2) == "ERR down"
+    expect send("BRICK 0,0,0\n") == "OK 1 {checksum("abcd")}"
+  })
+}
+
+test "a brick that couldn't be read doesn't stay leased to the caller who was refused" {
+  with_unreadable_row(() => {
+    for _ in 0..3 { expect next(0, 604800, "refused") == "ERR down" }
+
+    restart_with_reads(are_failing: false)
+    wait(10s)
+    for x in 0..3 { expect next(0, 600) == "{x + 1} {x},0,0" }
+  })
+}
+
+// ## Reads that reach the disk
+// The store keeps its newest rows in memory, so these tests upload enough to move some to the disk.
 
 const brick_bytes = 4 << 20
 
@@ -50,7 +92,7 @@ test "a brick is served even if the store gives up on the first read of it" {
   })
 }
 
-// ## Damage
+// ## Damaged files
 // The store panics a task each time that it reads a damaged row, so these tests allow for that.
 
 data FileCopy { path: Text, bytes: List<u8> }

@@ -1,9 +1,7 @@
-// These tests withdraw regions from the real main, on a simulated network, disk and clock.
+// Withdrawing a region, and bringing it back with new images or RESTORE.
 import random
 import tasks
-import server/scenarios {
-  checkpoint, close, kill, power_loss, send_sigterm, set_disk_fault, start, wait, write_bytes,
-}
+import server/scenarios { checkpoint, close, send_sigterm, set_disk_fault, start, wait }
 import ./client { checksum, expect_syntax_error, next, send, upload }
 import ./harness { Volume, restart, row, slab, slabs, with_empty }
 

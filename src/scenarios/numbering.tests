@@ -1,8 +1,6 @@
-// These tests send uploads with `auto` to the real main, on a simulated network, disk and clock.
+// Uploads that give `auto` in place of a version.
 import tasks
-import server/scenarios {
-  checkpoint, close, kill, power_loss, set_disk_fault, start, wait, write_bytes,
-}
+import server/scenarios { checkpoint, close, set_disk_fault, wait }
 import ./client { checksum, expect_brick, expect_syntax_error, next, send, upload, upload_auto }
 import ./harness { restart, row, with_empty }
 

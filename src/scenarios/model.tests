@@ -1,10 +1,10 @@
 // Runs generated sessions against the real server, and against a plain model of the spec that keeps
 // the whole volume and works everything out from single samples.
 import random
-import server/scenarios { move_clock, power_loss, set_disk_fault, start, write_bytes }
+import server/scenarios { move_clock, set_disk_fault, write_bytes }
 import ./client { checksum, send, upload, upload_auto }
 import ./harness { Volume, restart, show, with_empty }
-import ./specimen { Point, Specimen }
+import ../specimen { Point, Specimen }
 
 with scenarios
 
