@@ -31,7 +31,7 @@ This bash session uploads that toy volume, fetches a padded brick, and reimages 
     upload 1,0,0 2 EFGH       # OK
     ask DELIVERY 1            # OK 0,0,0 stale
 
-test/load.py has a client in Python.
+client/intake.py is a client in Python.
 
 ## The protocol
 A request is one line. A brick is named by its place in the grid, as `x,y,z` from `0,0,0`. Samples
