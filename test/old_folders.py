@@ -42,5 +42,22 @@ def folder_from_before_auto():
         assert try_upload(client, brick, b"ABCDEFGH", "auto") == "conflict"
 
 
+def folder_with_every_table():
+    """The build at 87726d2 wrote this. Its last brick was replaced, and then withdrawn twice."""
+    unpack("with-every-table.tar.gz", "full")
+    volume, last = Volume((12, 1, 1), (4, 1, 1), (1, 0, 0)), (2, 0, 0)
+    volume.data[:] = b"abcdefgh" b"ijklmnop" b"QRSTUVWX"
+    with server("full", volume.size, volume.brick, volume.border):
+        client = connect()
+        assert volume.check(client.fetch((0, 0, 0))) == (1, (0, 0, 0))
+        assert client.stale() == [(1, 2, last)] and client.next(0, 600) is None
+        assert try_upload(client, last, b"qrstuvwx", "auto") == "conflict"
+
+        assert client.ask("RESTORE fold")[-2:] == ["covered=1", "remaining=0"]
+        assert client.ask("BRICK 2,0,0") == ["WITHDRAWN", "2"]
+        assert client.ask("RESTORE blur")[-2:] == ["covered=1", "remaining=0"]
+        assert volume.check(client.next(0, 600)) == (3, (1, 0, 0))
+
+
 if __name__ == "__main__":
-    run(folder_from_before_withdrawals, folder_from_before_auto)
+    run(folder_from_before_withdrawals, folder_from_before_auto, folder_with_every_table)
