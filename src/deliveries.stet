@@ -107,10 +107,6 @@ pub fn Deliveries.current(self, brick: Brick) -> DeliveryId? {
 // Returns the brick's current delivery, and makes one if it has none.
 pub fn Deliveries.record(edit self, brick: Brick) -> DeliveryId {
   claim @by_id.row(result) == Delivery { brick, is_stale: false }
-  claim every id: Int {
-    if (old @by_id).row(id) is some(was) { @by_id.row(id) == was }
-  }
-
   claim @adds_at_most(old self, result)
   claim if (old self).is_valid() { @is_valid() }
 

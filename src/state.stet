@@ -1,11 +1,6 @@
 // The stored data, and the rules that every change keeps. The changes are in the parts, by topic.
-part state/delivering
-part state/guarantees
-part state/leasing
-part state/readiness
-part state/suggesting
-part state/uploading
-part state/withdrawing
+part state/uploading, state/withdrawing, state/delivering, state/leasing
+part state/readiness, state/suggesting, state/guarantees
 
 import server/saved_state
 import server/store

@@ -1,6 +1,6 @@
 // Ranks the missing bricks by how much work each would unlock. The ranking is worked out afresh
-// from the bricks that have arrived, so there are no running totals to keep in step. Here a
-// withdrawn brick counts as one that hasn't arrived.
+// each time, so there are no running totals to keep in step. `usable` has a flag for each brick, in
+// the order of `Layout.index_of`, which is false if the brick hasn't arrived or is withdrawn.
 import ./geometry { Brick }
 import ./layout { Layout, brick_is_numbered }
 
@@ -14,29 +14,22 @@ pub data Suggestion {
   fewest_missing: Int,
 }
 
-// Whether the brick is in the volume, and hasn't arrived.
-pub spec fn is_missing(layout: Layout, has_arrived: [Bool], brick: Brick) -> Bool {
-  layout.has(brick) and has_arrived.get(layout.index_of(brick)) == false
+// Whether the brick is in the volume, and isn't usable.
+pub spec fn is_missing(layout: Layout, usable: [Bool], brick: Brick) -> Bool {
+  layout.has(brick) and usable.get(layout.index_of(brick)) == false
 }
 
-// Whether the padded brick would be ready if this brick arrived.
-pub spec fn waits_only_for(
-  layout: Layout,
-  has_arrived: [Bool],
-  padded: Brick,
-  brick: Brick,
-) -> Bool {
+// Whether the padded brick would be ready if this brick were usable.
+pub spec fn waits_only_for(layout: Layout, usable: [Bool], padded: Brick, brick: Brick) -> Bool {
   every source: Brick {
-    if layout.uses(padded, source) and is_missing(layout, has_arrived, source) { source == brick }
+    if layout.uses(padded, source) and is_missing(layout, usable, source) { source == brick }
   }
 }
 
 // How many of the padded bricks that use this brick are waiting for no other.
-pub spec fn unlocked_by(layout: Layout, has_arrived: [Bool], brick: Brick) -> Int {
+pub spec fn unlocked_by(layout: Layout, usable: [Bool], brick: Brick) -> Int {
   if not layout.has(brick) { return 0 }
-  layout.neighborhood(brick)
-    .bricks()
-    .count(padded => waits_only_for(layout, has_arrived, padded, brick))
+  layout.neighborhood(brick).bricks().count(padded => waits_only_for(layout, usable, padded, brick))
 }
 
 // Whether the list is full, and everything in it unlocks at least this much.
@@ -48,11 +41,11 @@ pub spec fn has_or_outranks(list: [Suggestion], count: Count, brick: Brick, unlo
   outranks(list, count, unlocks) or any it in list { it.brick == brick }
 }
 
-spec fn counts_are_right(layout: Layout, has_arrived: [Bool], missing_counts: [u8]) -> Bool {
+spec fn counts_are_right(layout: Layout, usable: [Bool], missing_counts: [u8]) -> Bool {
   every padded: Brick, brick: Brick {
-    if layout.uses(padded, brick) and is_missing(layout, has_arrived, brick) {
+    if layout.uses(padded, brick) and is_missing(layout, usable, brick) {
       (missing_counts.get(layout.index_of(padded)) == 1)
-        == waits_only_for(layout, has_arrived, padded, brick)
+        == waits_only_for(layout, usable, padded, brick)
     }
   }
 }
@@ -65,13 +58,12 @@ fn comes_before(a: Suggestion, b: Suggestion) -> Bool {
 
 fn comes_after(a: Suggestion, b: Suggestion) -> Bool { comes_before(b, a) }
 
-// Returns the best missing bricks, best first. `has_arrived` is indexed by `Layout.index_of`.
-pub fn best(layout: Layout, has_arrived: [Bool], count: Count) -> List<Suggestion> {
-  require has_arrived.size == layout.brick_count()
+// Returns the best missing bricks, best first.
+pub fn best(layout: Layout, usable: [Bool], count: Count) -> List<Suggestion> {
+  require usable.size == layout.brick_count()
   claim result.size <= count and result.all_distinct(it => it.brick)
   claim every it in result {
-    is_missing(layout, has_arrived, it.brick)
-      and it.unlocks == unlocked_by(layout, has_arrived, it.brick)
+    is_missing(layout, usable, it.brick) and it.unlocks == unlocked_by(layout, usable, it.brick)
   }
 
   claim every later in 0..result.size {
@@ -79,30 +71,30 @@ pub fn best(layout: Layout, has_arrived: [Bool], count: Count) -> List<Suggestio
   }
 
   claim every brick: Brick {
-    if is_missing(layout, has_arrived, brick) {
-      has_or_outranks(result, count, brick, unlocked_by(layout, has_arrived, brick))
+    if is_missing(layout, usable, brick) {
+      has_or_outranks(result, count, brick, unlocked_by(layout, usable, brick))
     }
   }
 
-  missing_counts = count_missing(layout, has_arrived)
+  missing_counts = count_missing(layout, usable)
   var kept = Heap<Suggestion>()
-  for index, is_here in has_arrived {
+  for index, is_usable in usable {
     invariant is_heap(kept.items(), comes_after)
     invariant kept.size <= count and kept.items().all_distinct(it => it.brick)
     invariant every it in kept.items() {
       layout.index_of(it.brick) < index
-        and is_missing(layout, has_arrived, it.brick)
-        and it.unlocks == unlocked_by(layout, has_arrived, it.brick)
+        and is_missing(layout, usable, it.brick)
+        and it.unlocks == unlocked_by(layout, usable, it.brick)
     }
 
     invariant every brick: Brick {
-      if is_missing(layout, has_arrived, brick) and layout.index_of(brick) < index {
-        has_or_outranks(kept.items(), count, brick, unlocked_by(layout, has_arrived, brick))
+      if is_missing(layout, usable, brick) and layout.index_of(brick) < index {
+        has_or_outranks(kept.items(), count, brick, unlocked_by(layout, usable, brick))
       }
     }
 
     proof brick_is_numbered(layout, layout.brick_at(index))
-    if is_here { continue }
+    if is_usable { continue }
     keep_best(edit kept, count, rate(layout, missing_counts, layout.brick_at(index)))
   }
 
@@ -143,14 +135,12 @@ fn keep_best(edit kept: Heap<Suggestion>, count: Count, candidate: Suggestion) {
 }
 
 // Returns how many bricks each padded brick is waiting for.
-fn count_missing(layout: Layout, has_arrived: [Bool]) -> List<u8> {
-  require has_arrived.size == layout.brick_count()
-  claim counts_are_right(layout, has_arrived, result)
+fn count_missing(layout: Layout, usable: [Bool]) -> List<u8> {
+  require usable.size == layout.brick_count()
+  claim counts_are_right(layout, usable, result)
 
-  counts = List.filled_by(
-    has_arrived.size,
-    index => missing_sources(layout, has_arrived, layout.brick_at(index)),
-  )
+  counts =
+    List.filled_by(usable.size, index => missing_sources(layout, usable, layout.brick_at(index)))
   prove every padded: Brick {
     if layout.has(padded) {
       0 <= layout.index_of(padded) < counts.size
@@ -161,18 +151,18 @@ fn count_missing(layout: Layout, has_arrived: [Bool]) -> List<u8> {
   counts
 }
 
-fn missing_sources(layout: Layout, has_arrived: [Bool], padded: Brick) -> u8 {
+fn missing_sources(layout: Layout, usable: [Bool], padded: Brick) -> u8 {
   require layout.has(padded)
   claim every brick: Brick {
-    if layout.uses(padded, brick) and is_missing(layout, has_arrived, brick) {
-      (result == 1) == waits_only_for(layout, has_arrived, padded, brick)
+    if layout.uses(padded, brick) and is_missing(layout, usable, brick) {
+      (result == 1) == waits_only_for(layout, usable, padded, brick)
     }
   }
 
   sources = layout.neighborhood(padded).bricks()
-  count = sources.count(source => not has_arrived[layout.index_of(source)])
-  prove count == sources.count(source => is_missing(layout, has_arrived, source))
-  proof counts_one(sources, source => is_missing(layout, has_arrived, source))
+  count = sources.count(source => not usable[layout.index_of(source)])
+  prove count == sources.count(source => is_missing(layout, usable, source))
+  proof counts_one(sources, source => is_missing(layout, usable, source))
   u8(count)
 }
 
@@ -187,10 +177,9 @@ proof fn counts_one(bricks: [Brick], test: fn(Brick) -> Bool) {
 
 fn rate(layout: Layout, missing_counts: [u8], brick: Brick) -> Suggestion {
   claim result.brick == brick
-  claim every has_arrived: List<Bool> {
-    if counts_are_right(layout, has_arrived, missing_counts)
-        and is_missing(layout, has_arrived, brick) {
-      result.unlocks == unlocked_by(layout, has_arrived, brick)
+  claim every usable: List<Bool> {
+    if counts_are_right(layout, usable, missing_counts) and is_missing(layout, usable, brick) {
+      result.unlocks == unlocked_by(layout, usable, brick)
     }
   }
 
@@ -198,16 +187,15 @@ fn rate(layout: Layout, missing_counts: [u8], brick: Brick) -> Suggestion {
   counts = users.map(padded => missing_counts[layout.index_of(padded)])
   fewest_missing = counts.min() else panic("a brick is in its own neighborhood")
   unlocks = counts.count(missing => missing == 1)
-  prove every has_arrived: List<Bool> {
-    if counts_are_right(layout, has_arrived, missing_counts)
-        and is_missing(layout, has_arrived, brick) {
-      unlocks == users.count(padded => waits_only_for(layout, has_arrived, padded, brick))
+  prove every usable: List<Bool> {
+    if counts_are_right(layout, usable, missing_counts) and is_missing(layout, usable, brick) {
+      unlocks == users.count(padded => waits_only_for(layout, usable, padded, brick))
     }
   } by {
     count_same(
       users,
       padded => missing_counts.get(layout.index_of(padded)) == 1,
-      padded => waits_only_for(layout, has_arrived, padded, brick),
+      padded => waits_only_for(layout, usable, padded, brick),
     )
   }
 

@@ -5,7 +5,7 @@ fn grid(x: Coordinate, y: Coordinate, z: Coordinate, border: Coordinate = 1) -> 
   Layout(Triple { x, y, z }, brick, Triple { x: border, y: border, z: border }, 1)
 }
 
-// In the picture, a brick that has arrived is a `#`.
+// In the picture, a usable brick is a `#`.
 fn ranking(layout: Layout, picture: Str, count: Count) -> List<Text> {
   best(layout, picture.bytes.map(mark => mark == '#'), count).map(it => "{it.brick} {it.unlocks}")
 }
@@ -27,9 +27,9 @@ test "with no border each brick unlocks itself, and a full volume needs nothing"
 
 test "following the suggestions from an empty volume unlocks work with the eighth brick" {
   layout = grid(5, 5, 5)
-  var has_arrived = List.filled(125, false), unlocked = List<Int>()
-  while best(layout, has_arrived, 1).first() is some(suggestion) {
-    has_arrived[layout.index_of(suggestion.brick)] = true
+  var usable = List.filled(125, false), unlocked = List<Int>()
+  while best(layout, usable, 1).first() is some(suggestion) {
+    usable[layout.index_of(suggestion.brick)] = true
     unlocked.push(suggestion.unlocks)
   }
 

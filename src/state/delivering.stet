@@ -3,7 +3,7 @@ part of state
 
 pub fn State.deliver(edit self, brick: Brick) -> DeliveryId {
   // A brick is never delivered early, and never held back.
-  claim succeeds == (@layout.has(brick) and (old self).has_every_source(brick))
+  claim succeeds == (old self).is_ready(brick)
   claim if succeeds {
     @deliveries.by_id.row(result) == Delivery { brick, is_stale: false }
   }
@@ -15,7 +15,7 @@ pub fn State.deliver(edit self, brick: Brick) -> DeliveryId {
   claim if (old self).is_valid() { @is_valid() }
 
   if not @layout.has(brick) { fail Rejection.outside }
-  if not @is_ready(brick) { fail Rejection.waiting }
+  if not @has_usable_neighborhood(brick) { fail Rejection.waiting }
   @deliveries.record(brick)
 }
 

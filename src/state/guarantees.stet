@@ -10,17 +10,12 @@ pub spec fn State.is_valid(self) -> Bool {
     and @deliveries.is_valid()
     and @withdrawals.is_valid()
     and @withdrawn_bricks_have_arrived()
-    and @deliveries_are_ready()
+    and @deliveries_have_their_sources()
     and @work_is_ready()
-    and @ready_bricks_are_remembered()
+    and @ready_bricks_are_queued_or_delivered()
 }
 
 pub proof fn new_state_is_valid() { claim State {}.is_valid() }
-
-// Whether the brick is in the volume, and every brick that it has a sample of is usable.
-spec fn State.can_deliver(self, brick: Brick) -> Bool {
-  @layout.has(brick) and @has_every_source(brick)
-}
 
 spec fn State.arrivals_have_samples(self) -> Bool {
   every brick: Brick {
@@ -41,7 +36,7 @@ spec fn State.withdrawn_bricks_have_arrived(self) -> Bool {
 }
 
 // Every brick that a delivery used has arrived, and only a stale one's can be withdrawn.
-spec fn State.deliveries_are_ready(self) -> Bool {
+spec fn State.deliveries_have_their_sources(self) -> Bool {
   every id: Int {
     if @deliveries.by_id.row(id) is some(delivery) {
       @layout.has(delivery.brick) and every source: Brick {
@@ -56,14 +51,14 @@ spec fn State.deliveries_are_ready(self) -> Bool {
 
 spec fn State.work_is_ready(self) -> Bool {
   every brick: Brick {
-    if @work.has(brick) { @can_deliver(brick) }
+    if @work.has(brick) { @is_ready(brick) }
   }
 }
 
 // A ready brick only leaves the queue by being finished, which takes a current delivery.
-spec fn State.ready_bricks_are_remembered(self) -> Bool {
+spec fn State.ready_bricks_are_queued_or_delivered(self) -> Bool {
   every brick: Brick {
-    if @can_deliver(brick) { @work.has(brick) or @deliveries.has_current(brick) }
+    if @is_ready(brick) { @work.has(brick) or @deliveries.has_current(brick) }
   }
 }
 
@@ -132,7 +127,7 @@ spec fn State.withdraws_source_of(self, before: State, padded: Brick) -> Bool {
 
 // Whether the padded brick is ready, and the change brought it new samples or withdrawn ones back.
 spec fn State.has_new_work(self, before: State, padded: Brick) -> Bool {
-  @can_deliver(padded) and any source: Brick {
+  @is_ready(padded) and any source: Brick {
     @layout.uses(padded, source)
       and (@has_new_version(before, source) or before.withdrawals.is_withdrawn(source))
   }

@@ -6,8 +6,7 @@ pub fn State.deliver_next(edit self, now: Moment, lease: Duration) -> DeliveryId
   // It gives a current delivery of a brick that's ready and on offer, and leases just that brick.
   claim if succeeds and result is some(id) {
     @deliveries.by_id.row(id) is some(Delivery { brick, is_stale: false })
-      and @layout.has(brick)
-      and @has_every_source(brick)
+      and @is_ready(brick)
       and (old @work).is_on_offer(brick, now)
       and @work.lease_ends(brick) == now + lease
       and @work.differs_only_at(old @work, brick)
@@ -31,7 +30,7 @@ pub fn State.deliver_next(edit self, now: Moment, lease: Duration) -> DeliveryId
 }
 
 // Brings forward the end of a lease that `deliver_next` gave, unless its brick has since been
-// finished, reimaged or leased again.
+// finished or leased again, or its delivery has gone stale by a reimaging or a withdrawal.
 pub fn State.cut_lease_short(edit self, id: DeliveryId, ends: Moment, sooner: Moment) {
   claim identical(self, State { ..old self, work: @work })
   claim every brick: Brick {

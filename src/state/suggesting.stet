@@ -38,24 +38,24 @@ pub fn State.suggestions(self, count: suggest.Count) -> List<Suggestion> {
     }
   }
 
-  has_arrived = @arrival_flags()
+  usable = @usable_flags()
   prove every brick: Brick {
     if @is_valid() and @is_missing(brick) {
-      suggest.unlocked_by(@layout, has_arrived, brick) == @unlocked_by(brick)
+      suggest.unlocked_by(@layout, usable, brick) == @unlocked_by(brick)
     }
   } by {
     count_same(
       @layout.neighborhood(brick).bricks(),
-      padded => suggest.waits_only_for(@layout, has_arrived, padded, brick),
+      padded => suggest.waits_only_for(@layout, usable, padded, brick),
       padded => @waits_only_for(padded, brick),
     )
   }
 
-  suggest.best(@layout, has_arrived, count)
+  suggest.best(@layout, usable, count)
 }
 
 // Returns whether each brick is usable, in the order of `Layout.index_of`.
-fn State.arrival_flags(self) -> List<Bool> {
+fn State.usable_flags(self) -> List<Bool> {
   claim result.size == @layout.brick_count()
   claim every brick: Brick {
     if @is_valid() {
@@ -69,11 +69,11 @@ fn State.arrival_flags(self) -> List<Bool> {
     brick_is_numbered(@layout, brick)
   }
 
-  var has_arrived = List.filled(@layout.brick_count(), false)
+  var usable = List.filled(@layout.brick_count(), false)
   for row in @arrivals.all() {
     invariant every brick: Brick {
       if @is_valid() and @layout.has(brick) {
-        has_arrived.get(@layout.index_of(brick))
+        usable.get(@layout.index_of(brick))
           == (@is_usable(brick) and _rest.rows_left().get(brick) is none)
       }
     }
@@ -85,8 +85,8 @@ fn State.arrival_flags(self) -> List<Bool> {
       }
     }
 
-    has_arrived[@layout.index_of(arrived)] = not @withdrawals.is_withdrawn(arrived)
+    usable[@layout.index_of(arrived)] = not @withdrawals.is_withdrawn(arrived)
   }
 
-  has_arrived
+  usable
 }

@@ -56,7 +56,7 @@ pub fn State.accept(edit self, upload: Upload, numbering: Numbering) {
 
   // It offers precisely the ready bricks that have new samples, and ends nobody else's lease.
   claim every padded: Brick {
-    if succeeds and not is_repeat and @layout.uses(padded, upload.brick) and @can_deliver(padded) {
+    if succeeds and not is_repeat and @layout.uses(padded, upload.brick) and @is_ready(padded) {
       @work.is_released(padded)
     } else {
       @work.same_at(old @work, padded)

@@ -78,7 +78,7 @@ pub fn State.restore(edit self, name: Name) -> Progress {
 
   // It offers precisely the bricks that become ready, and ends nobody else's lease.
   claim every padded: Brick {
-    if @can_deliver(padded) and not (old self).can_deliver(padded) {
+    if @is_ready(padded) and not (old self).is_ready(padded) {
       @work.is_released(padded)
     } else {
       @work.same_at(old @work, padded)
