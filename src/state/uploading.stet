@@ -1,81 +1,24 @@
 // Storing a brick, or its next version.
 part of state
 
-// Stores a brick, or replaces it with its next version. A repeat of the current version changes
-// nothing and an older one is refused, so a retry is safe however late it comes.
+// An upload is stored if it's the brick's next version. Otherwise it changes nothing, and is
+// refused unless it repeats the present version of a brick that isn't withdrawn.
+//
+// So it's safe to retry an upload that was stored, however late. That isn't true of a refused
+// `auto`: its samples are still new, so they're stored if the brick has been withdrawn meanwhile.
 pub fn State.accept(edit self, upload: Upload, numbering: Numbering) {
-  spec stored_version = (old @arrivals).row(upload.brick)?.version else 0
-  spec was_withdrawn = (old @withdrawals).is_withdrawn(upload.brick)
-  spec had_samples = (old self).has_had(upload.brick, upload.checksum)
-  spec version = match numbering {
-    :given(number) => Int(number)
-    :auto if stored_version == 0 or (was_withdrawn and not had_samples) => stored_version + 1
-    :auto => stored_version
-  }
-
+  spec version = (old self).version_meant(upload, numbering)
+  spec is_stored = version == (old self).present_version(upload.brick) + 1
   spec is_repeat = (old @arrivals).row(upload.brick)
     == Arrival { version, checksum: upload.checksum }
-  spec is_replacement = stored_version > 0 and version == stored_version + 1
 
-  claim succeeds == ((is_repeat and not was_withdrawn) or version == stored_version + 1)
-  claim if is_repeat or fails { identical(self, old self) }
-  claim if succeeds {
-    @arrivals.row(upload.brick) == Arrival { version, checksum: upload.checksum }
-  }
-
-  claim @arrivals.differs_only_at(old @arrivals, upload.brick) and @layout == old @layout
-
-  // What's stored is what was uploaded, and no other brick's samples change.
-  claim if succeeds and not is_repeat {
-    @layout.has(upload.brick)
-      and @samples.matches(@layout, upload.brick, @layout.region(upload.brick), upload.samples)
-  }
-
-  claim @samples.differs_only_at(old @samples, upload.brick)
-
-  // A new version ends every hold on the brick, and no other.
-  spec is_new = version == stored_version + 1
-  claim identical(@withdrawals.by_name, old @withdrawals.by_name)
-  claim every name: Text, other: Brick {
-    @withdrawals.has_hold(name, other)
-      == ((old @withdrawals).has_hold(name, other) and not (is_new and other == upload.brick))
-  }
-
-  claim every other: Brick {
-    @withdrawals.is_withdrawn(other)
-      == ((old @withdrawals).is_withdrawn(other) and not (is_new and other == upload.brick))
-  }
-
-  // A replacement marks precisely the deliveries that used the brick's samples.
-  claim every id: Int {
-    if (old @deliveries).by_id.row(id) is some(was) {
-      is_marked = is_replacement and @layout.uses(was.brick, upload.brick)
-      @deliveries.by_id.row(id) == Delivery { ..was, is_stale: was.is_stale or is_marked }
-    }
-  }
-
-  // It offers precisely the ready bricks that have new samples, and ends nobody else's lease.
-  claim every padded: Brick {
-    if succeeds and not is_repeat and @layout.uses(padded, upload.brick) and @is_ready(padded) {
-      @work.is_released(padded)
-    } else {
-      @work.same_at(old @work, padded)
-    }
-  }
-
-  // With `auto`, the first new images of a missing or withdrawn brick win, and no others can
-  // replace them. It makes no delivery stale, and a retry of stored samples never changes anything.
-  spec is_auto = numbering is :auto
-  spec was_usable = (old self).is_usable(upload.brick)
-  claim if is_auto and not was_usable and not had_samples { succeeds and @is_usable(upload.brick) }
-  claim if is_auto and was_usable { identical(self, old self) }
-  claim if is_auto and had_samples and (old self).is_valid() { identical(self, old self) }
-  claim every id: Int {
-    if is_auto and (old self).is_valid() and (old @deliveries).is_current(id) {
-      @deliveries.is_current(id)
-    }
-  }
-
+  claim succeeds == (is_stored or (is_repeat and not (old @withdrawals).is_withdrawn(upload.brick)))
+  claim if not is_stored { identical(self, old self) }
+  claim if is_stored { @stores_only(old self, upload, version) }
+  claim if is_stored { @ends_holds_on(old self, upload.brick) }
+  claim if is_stored { @marks_users_of(old self, upload.brick) }
+  claim if is_stored { @offers_users_of(old self, upload.brick) }
+  claim if numbering is :auto { @auto_does_no_harm(old self, upload) }
   claim @remembers_precisely(old self)
   claim if (old self).is_valid() { @is_valid() }
 
@@ -121,4 +64,86 @@ fn State.has_had(self, brick: Brick, checksum: Checksum) -> Bool {
 pub fn State.arrival(self, brick: Brick) -> Arrival? {
   if not @layout.has(brick) { fail Rejection.outside }
   @arrivals.get(brick)
+}
+
+// ## The terms in `accept`'s claims
+
+// This is 0 for a brick that has never arrived.
+spec fn State.present_version(self, brick: Brick) -> Int { @arrivals.row(brick)?.version else 0 }
+
+// The version that an upload stands for. It's what `version_of` is checked against, so keep the two
+// apart.
+spec fn State.version_meant(self, upload: Upload, numbering: Numbering) -> Int {
+  present = @present_version(upload.brick)
+  is_withdrawn = @withdrawals.is_withdrawn(upload.brick)
+  has_new_samples = not @has_had(upload.brick, upload.checksum)
+  match numbering {
+    :given(number) => number
+    :auto if present == 0 or (is_withdrawn and has_new_samples) => present + 1
+    :auto => present
+  }
+}
+
+// What's stored is what was uploaded, and no other brick's version or samples change.
+spec fn State.stores_only(self, before: State, upload: Upload, version: Version) -> Bool {
+  brick = upload.brick
+  @layout == before.layout
+    and @layout.has(brick)
+    and @arrivals.row(brick) == Arrival { version, checksum: upload.checksum }
+    and @arrivals.differs_only_at(before.arrivals, brick)
+    and @samples.matches(@layout, brick, @layout.region(brick), upload.samples)
+    and @samples.differs_only_at(before.samples, brick)
+}
+
+// A new version ends every hold on its brick, and no other.
+spec fn State.ends_holds_on(self, before: State, brick: Brick) -> Bool {
+  others_are_held = every name: Text, other: Brick {
+    @withdrawals.has_hold(name, other)
+      == (before.withdrawals.has_hold(name, other) and other != brick)
+  }
+
+  others_are_withdrawn = every other: Brick {
+    @withdrawals.is_withdrawn(other) == (before.withdrawals.is_withdrawn(other) and other != brick)
+  }
+
+  others_are_held
+    and others_are_withdrawn
+    and identical(@withdrawals.by_name, before.withdrawals.by_name)
+}
+
+// A replacement marks precisely the deliveries that used the brick, and a first version marks none.
+spec fn State.marks_users_of(self, before: State, brick: Brick) -> Bool {
+  every id: Int {
+    if before.deliveries.by_id.row(id) is some(was) {
+      is_marked = before.present_version(brick) > 0 and @layout.uses(was.brick, brick)
+      @deliveries.by_id.row(id) == Delivery { ..was, is_stale: was.is_stale or is_marked }
+    }
+  }
+}
+
+// A new version offers precisely the ready bricks that use it, and ends nobody else's lease.
+spec fn State.offers_users_of(self, before: State, brick: Brick) -> Bool {
+  every padded: Brick {
+    if @layout.uses(padded, brick) and @is_ready(padded) {
+      @work.is_released(padded)
+    } else {
+      @work.same_at(before.work, padded)
+    }
+  }
+}
+
+// With `auto`, the first new images of a missing or withdrawn brick win, and no others can replace
+// them. A retry of stored samples never changes anything, and no delivery goes stale.
+spec fn State.auto_does_no_harm(self, before: State, upload: Upload) -> Bool {
+  was_usable = before.is_usable(upload.brick)
+  is_retry = before.has_had(upload.brick, upload.checksum)
+
+  first_images_win = if not was_usable and not is_retry { @is_usable(upload.brick) }
+  replaces_nothing = if was_usable { identical(self, before) }
+  retry_changes_nothing = if is_retry and before.is_valid() { identical(self, before) }
+  marks_nothing = every id: Int {
+    if before.is_valid() and before.deliveries.is_current(id) { @deliveries.is_current(id) }
+  }
+
+  first_images_win and replaces_nothing and retry_changes_nothing and marks_nothing
 }
