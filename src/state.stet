@@ -7,6 +7,7 @@ import server/store
 import ./deliveries { Deliveries, Delivery, DeliveryId }
 import ./geometry { Brick, Corners, Triple }
 import ./layout { Layout, brick_is_numbered }
+import ./mark { Mark }
 import ./rejection { Rejection }
 import ./samples { Samples, matching_byte, sample_offset }
 import ./suggest { Suggestion }
@@ -22,9 +23,6 @@ pub type Numbering = given(Version) | auto
 
 // What's known of a brick that has arrived.
 pub data Arrival { version: Version, checksum: Checksum }
-
-// A row whose key says everything.
-data Mark {}
 
 pub type State {
   pub readonly layout: Layout = Layout {},

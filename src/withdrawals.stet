@@ -1,6 +1,7 @@
 // The regions that have been pulled for reimaging, and the bricks that each still holds back.
 import server/store
 import ./geometry { Brick, Corners }
+import ./mark { Mark }
 
 // The most bricks that a withdrawal's box may have.
 pub const max_box_bricks = 20_000
@@ -20,9 +21,6 @@ pub Progress is Shown {
     "{@corners.first} {@corners.last} covered={@covered} remaining={@remaining}"
   }
 }
-
-// A row whose key says everything.
-data Mark {}
 
 data HoldIndexes { brick: store.Index<Brick> }
 
