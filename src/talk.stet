@@ -1,22 +1,20 @@
 // Handles one connection. A change gets its reply only once it's safely on disk, and a read sees
 // only what's on disk.
-import backoff
 import codec
 import cores
 import error
 import net
 import sha256
-import tasks
 import server/listener
 import server/rules
 import server/saved_state
 import server/slots
-import server/store
 import ./deliveries { DeliveryId }
 import ./geometry { Brick, Corners }
 import ./protocol { Request, UploadHeader }
 import ./queries
 import ./rejection { Rejection }
+import ./sample_io
 import ./state { State, database }
 import ./suggest
 import ./unsent
@@ -92,18 +90,7 @@ fn receive_brick(edit connection: listener.Connection, header: UploadHeader) {
 
   samples = connection.read_exact(header.size)
   verified = upload.verify(database.state().layout, header.brick, samples, header.checksum)
-
-  // The store reads the samples that it replaces, and stops the caller's task if they're damaged.
-  tasks.isolated(() => {
-    database.change(rules.no_caller(), (state, _) => state.accept(verified, header.numbering))
-  }) catch tasks.StopReport(stop) {
-    if stop.code == tasks.damaged_row_code {
-      fail error.other("the upload of {header.brick} met damaged samples")
-    }
-
-    fail listener.EndReason.stopped(stop.reason)
-  }
-
+  sample_io.save_upload(verified, header.numbering)
   connection.send("OK\n")
 }
 
@@ -213,25 +200,11 @@ fn send_if_current(edit connection: listener.Connection, id: DeliveryId) -> Bool
 
   // The samples are copied once, on their way out of the task that reads them.
   connection.reserve_memory(2 * layout.byte_count(region))
-  samples = read_samples(id) else return false
+  samples = sample_io.read_delivery(id) else return false
   checksum = codec.hex(sha256.sha256(samples))
   connection.send("OK {id} {brick} {region} {samples.size} {checksum}\n")
   connection.send(samples)
   true
-}
-
-// The store ends a long read when it needs to compact its files, so each try gets the state afresh.
-fn read_samples(id: DeliveryId) -> List<u8>? {
-  var retries = backoff.Backoff.new()
-  loop {
-    return store.read_state(
-      database.state(),
-      state => state.delivered_samples(id),
-    ) catch error.Error(failure) {
-      if backoff.is_retryable(failure) and retries.wait() { continue }
-      fail failure
-    }
-  }
 }
 
 // Rankings run one at a time, and pause to let other requests through, so a crowd that asks for
