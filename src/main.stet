@@ -48,7 +48,7 @@ fn save_layout(layout: Layout) {
 }
 
 fn run_listener(address: net.Address) {
-  with unsent.Backlog = unsent.Leases() {
+  with unsent.Retries = unsent.RetryQueue() {
     has_listened = listener.serve(
       address.host,
       address.port,

@@ -132,14 +132,14 @@ fn send_next(
   deadline = Clock.monotonic() + wait
   while wait_for_work(edit connection, edit caller, deadline) {
     // Another caller may have taken the brick first.
-    leased = database.change(rules.no_caller(), (state, tx) => {
-      state.deliver_next(tx.now, lease).map(id => unsent.Lease { id, ends: tx.now + lease })
+    offer = database.change(rules.no_caller(), (state, tx) => {
+      state.deliver_next(tx.now, lease).map(id => unsent.Offer { id, lease_ends: tx.now + lease })
     }) else continue
 
-    offer = unsent.Offer(leased)
-    if send_if_current(edit connection, leased.id) {
+    sending = unsent.Sending(offer)
+    if send_if_current(edit connection, offer.id) {
       connection.flush()
-      return offer.mark_sent()
+      return sending.mark_sent()
     }
   }
 
