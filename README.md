@@ -1,42 +1,103 @@
 # Fly Brain Brick Intake
 
-A TCP server that receives a microscope volume as bricks, in any order. It serves each brick with a
-border of its neighbors' samples as soon as those have arrived, suggests which missing bricks would
-unlock the most work, and marks deliveries stale when a brick is reimaged. A bad region can be
-withdrawn until its new images come. Everything is kept on disk, so an upload can go on for days and
-across restarts.
+A microscope volume of a fly's brain takes days to upload. This TCP server lets the analysis begin
+long before the upload ends.
+
+Senders upload the volume in small boxes called *bricks*, in any order, and the server suggests
+which missing ones would unlock the most work. Analysts get *padded bricks*, which have a border of
+their neighbors' samples so that a fiber can be followed across an edge. Each is served as soon as
+those neighbors have arrived, as a numbered *delivery*. If a brick is imaged again, the deliveries
+that used it go *stale*, and their bricks are offered again. A bad region can also be withdrawn
+until its new images come. Everything is kept on disk, and outlasts a restart.
 
 ## Running it
+Run these commands from the top of the project. They take a toy volume from start to end. It's one
+row of 12 samples, cut into three bricks of four, with a border of one sample.
+
+### Starting the server
+This keeps the volume in a new folder named `data`. It runs until you press Ctrl-C.
+
     stet build
     tmp/main --listen 127.0.0.1:7000 --data data \
-      --volume 8,1,1 --brick 4,1,1 --border 1,0,0 --sample-bytes 1
+      --volume 12,1,1 --brick 4,1,1 --border 1,0,0 --sample-bytes 1
 
 Sizes are `X,Y,Z`, in samples. A real volume might be `--volume 20000,10000,4000 --brick 128,128,128
 --border 8,8,8 --sample-bytes 2`. **There's no sign-in or encryption,** and anyone who can reach the
 port may do anything. So listen only on a network that you trust, or behind a tunnel.
 
-This bash session uploads that toy volume, fetches a padded brick, and reimages its neighbor:
+The server exits with 2 for a bad option, 3 if another server is using its folder, 4 if that folder
+is damaged, and 1 for any other failure, such as a port that's taken.
+
+### A whole session
+Paste this into bash, in a second terminal. It connects, and defines a few small commands:
 
     exec 3<> /dev/tcp/127.0.0.1/7000
-    ask() { echo "$*" >&3; head -n 1 <&3; }
+    reply() { read -r line <&3; echo "$line"; }
+    ask() { echo "$*" >&3; reply; }
+    list() { ask "$@"; for ((n = ${line#OK }; n > 0; n--)); do reply; done; }
     upload() {
       printf 'UPLOAD %s %s %s %s\n%s' $1 $2 ${#3} $(printf $3 | sha256sum | cut -c -64) $3 >&3
-      head -n 1 <&3
+      reply
     }
-    upload 0,0,0 1 abcd       # OK
-    ask FETCH 0,0,0           # ERR waiting
-    upload 1,0,0 1 efgh       # OK
-    echo FETCH 0,0,0 >&3; read -r header <&3; read -r -N 5 samples <&3
-    echo $header $samples     # OK 1 0,0,0 0,0,0 5,1,1 5 36bbe50e… abcde
-    upload 1,0,0 2 EFGH       # OK
-    ask DELIVERY 1            # OK 0,0,0 stale
+    next() {
+      echo NEXT 0 600 >&3; read -r status id brick origin size bytes checksum <&3
+      if [ $status != OK ]; then echo $status $id; return; fi
+      read -r -N $bytes samples <&3; echo "delivery $id of $brick: $samples"
+    }
 
-client/intake.py is a client in Python.
+Upload a brick, and ask what to send next. The comments show what each command prints. Nothing can
+be analyzed yet, and the middle brick would unlock one padded brick.
+
+    upload 0,0,0 1 abcd    # OK
+    next                   # NONE
+    list SUGGEST 5         # OK 2
+                           # 1,0,0 1
+                           # 2,0,0 0
+
+Upload the rest, and analyze each padded brick as it becomes ready. `DONE` reports that it's
+finished.
+
+    upload 1,0,0 1 efgh    # OK
+    next                   # delivery 1 of 0,0,0: abcde
+    ask DONE 1             # OK
+    upload 2,0,0 1 ijkl    # OK
+    next                   # delivery 2 of 1,0,0: defghi
+    ask DONE 2             # OK
+    next                   # delivery 3 of 2,0,0: hijkl
+    ask DONE 3             # OK
+
+Now reimage the last brick, as its version 2. `STALE` lists the two deliveries that used it, whose
+results should be thrown away, and their bricks come around again.
+
+    upload 2,0,0 2 IJKL    # OK
+    list STALE 0           # OK 2
+                           # 1 2 1,0,0
+                           # 2 3 2,0,0
+    next                   # delivery 4 of 1,0,0: defghI
+    ask DONE 4             # OK
+    next                   # delivery 5 of 2,0,0: hIJKL
+    ask DONE 5             # OK
+    ask STATUS             # OK bricks=3 arrived=3 unfinished=0 deliveries=5 stale=2 withdrawn=0
+
+### From Python
+client/intake.py is a client that needs only Python's standard library, so you can copy it into your
+own project. This goes on from the session above, and reimages the first brick:
+
+    PYTHONPATH=client python3 - <<'END'
+    from intake import Client
+    with Client("127.0.0.1", 7000) as client:
+        client.upload((0, 0, 0), b"ABCD", version=2)
+        while delivery := client.next(wait=0, lease=600):
+            print(delivery.brick, delivery.samples)  # (0, 0, 0) b'ABCDe'
+                                                     # (1, 0, 0) b'DefghI'
+            client.done(delivery.id)
+    END
 
 ## The protocol
 A request is one line. A brick is named by its place in the grid, as `x,y,z` from `0,0,0`. Samples
 are raw bytes, with x changing fastest, then y, then z. The last brick along an axis is shorter if
-the volume ends inside it. A checksum is the SHA-256 of the samples, in hex.
+the volume ends inside it. A checksum is the SHA-256 of the samples, in hex of either case. A
+request's name is in upper case, and extra spaces and a final carriage return are ignored.
 
 | Request | Reply |
 |-|-|
@@ -54,10 +115,25 @@ the volume ends inside it. A checksum is the SHA-256 of the samples, in hex.
 | `LAYOUT` | `OK volume=… brick=… border=… sample-bytes=…` |
 | `STATUS` | `OK bricks=… arrived=… unfinished=… deliveries=… stale=… withdrawn=…`, where `arrived` leaves out withdrawn bricks, and `unfinished` counts ready ones that aren't done |
 
-A refusal is `ERR` and a word, and src/rejection.stet explains all but two. `ERR syntax` is for a
-line that's malformed or has a number out of range, and closes the connection. `ERR down` means that
-the store failed, as on a full disk, so the request may or may not have taken effect. It's safe to
-send a request again, with two limits:
+### Refusals
+A refusal is `ERR` and a word. Unless the table says otherwise, the request has changed nothing, and
+the connection stays open.
+
+| Reply | What it means |
+|-|-|
+| `ERR syntax` | The line is malformed, or has a number that's out of range, such as a coordinate over 1,048,576. The connection is closed. |
+| `ERR outside` | The volume has no such brick. |
+| `ERR size` | The upload isn't the size of its brick, or the withdrawal's box has too many bricks. |
+| `ERR checksum` | The samples don't match their checksum. |
+| `ERR conflict` | The upload is neither the brick's next version nor a repeat of its present one, or the withdrawal's name already has another box. |
+| `ERR withdrawn` | The upload repeats the present version of a brick that's withdrawn. |
+| `ERR waiting` | The brick, or a neighbor that it touches, hasn't arrived or is withdrawn. |
+| `ERR unknown` | There's no such delivery or withdrawal. |
+| `ERR stale` | A brick that the delivery used has been replaced or withdrawn, so its analysis doesn't count. |
+| `ERR busy` | The server has too much to do, so try again later. If it has too many connections or too little memory, it closes this one. A `FETCH` or a `NEXT` may have recorded its delivery. |
+| `ERR down` | The store failed, as on a full disk or damaged samples. The request may or may not have taken effect. |
+
+It's safe to send a request again, with two limits:
 - **Drop an upload that got `ERR conflict`.** Samples are new unless they've been stored. So if its
   brick is withdrawn meanwhile, a retry with `auto` gets `OK` and is served, and the real new images
   then get `ERR conflict`. That can also happen if the first try got another refusal, or no reply.
@@ -79,6 +155,9 @@ images. To store them anyway, or to replace a brick that isn't withdrawn, give t
 number. Numbers and `auto` may be mixed freely on one brick.
 
 ### Withdrawing a region
+A withdrawal holds the bricks in its box that had arrived when it was made, even those that another
+already holds. It never holds one that arrives later, and its name is used up even if it holds none.
+
 A brick is withdrawn while any withdrawal holds it. Every delivery that used it goes stale at once,
 and it counts as missing for `FETCH`, `NEXT` and `SUGGEST`, so the padded bricks that touch it aren't
 ready and their leases end. Uploading its next version ends every hold on it. `RESTORE` ends just
@@ -181,6 +260,12 @@ bricks that have arrived, and a brick's next version ends its holds. Only then s
 who begin again from `STALE 0`.
 
 ## What's proved, and what isn't
+In short, it's proved that a padded brick is served only once every brick that it touches has
+arrived, that its samples are the ones that were uploaded, and that a reimaging marks exactly the
+deliveries that used the old ones. Reading requests, writing replies, serving callers at the same
+time, and surviving crashes and bad disks are only tested. `stet prove` checks the proofs, and
+`stet test --scripts` runs the tests.
+
 The proofs take the store's word for what it does, and cover calls that return. They don't rule out
 a panic, but a change that panics saves nothing.
 
@@ -188,7 +273,7 @@ Below, a brick is *ready* when it and every neighbor that it touches have arrive
 withdrawn. The *queue* has the ready bricks that aren't done, and `NEXT` offers from it. A delivery
 is *current* until it goes stale.
 
-**Proved of every change to the saved data,** whichever request makes it:
+**These are proved of every change to the saved data,** whichever request makes it:
 - The layout is fixed once a brick has arrived, a brick is only ever replaced by its next version,
   a delivery only ever changes by going stale, and a withdrawal keeps its name and its box for good.
   These four are also checked as the server runs.
@@ -208,7 +293,7 @@ The compiler also checks that only `DONE` calls the function that finishes a bri
 withdrawal calls the one that takes it out of the queue unfinished, and that only a checked upload
 reaches the one that writes samples. It wouldn't notice another function that did the same job.
 
-**Proved of every saved state,** starting from an empty data folder:
+**These are proved of every saved state,** starting from an empty data folder:
 - Each brick that has arrived has all of its samples stored, and every brick that a delivery or a
   queued brick uses has arrived. So reading a delivery never looks for samples that aren't there.
 - A brick is withdrawn exactly while some withdrawal holds it, and no current delivery or queued
@@ -219,7 +304,7 @@ reaches the one that writes samples. It wouldn't notice another function that di
 Nothing checks those at startup, so they're assumed of a folder that an earlier build wrote. Several
 of the other proofs rely on them.
 
-**Proved of the functions that answer the requests:**
+**These are proved of the functions that answer the requests:**
 - An upload passes its check exactly when it's a brick of this volume, of the right size, that
   matches its checksum. With a number, it's then stored exactly when that's the brick's next
   version. A repeat or a refusal changes nothing.
@@ -251,17 +336,22 @@ of the other proofs rely on them.
 - `UPLOAD`, `DONE`, `WITHDRAW` and `RESTORE` are confirmed only after the request has been accepted
   and the store has reported a save. That the save includes this request is only tested.
 
-**Only tested,** mostly against a plain model and under simulated faults:
-- Parsing, the text of replies, and the other lookups. Also the rest of the code that passes
-  requests to those functions, such as how `NEXT` waits, when it takes an offer back, and the
-  retries when a read fails or a delivery goes stale before it's sent.
-- The count of a box's bricks, the counts in a withdrawal's reply and in `STATUS`, and which refusal
-  a bad request gets.
-- That a data folder from before withdrawals, or from before `auto`, opens.
-- The order of tied suggestions, of the bricks that `NEXT` offers, and of the stale list.
-- Clients that act at the same time.
-- That what the store has saved survives a crash or a power failure, and what works on a full disk.
-- That an unsent offer is taken back after a disk fault, and the replies when samples are damaged.
-- The commands above for copies. That the mend gets stopped uploads going again was tried by hand.
+**The rest is only tested,** mostly against a plain model and under simulated faults:
+- Tests cover parsing, the text of replies, and the other lookups. They also cover the rest of the
+  code that passes requests to those functions, such as how `NEXT` waits, when it takes an offer
+  back, and the retries when a read fails or a delivery goes stale before it's sent.
+- They check the count of a box's bricks, the counts in a withdrawal's reply and in `STATUS`, and
+  which refusal a bad request gets.
+- They check the order of tied suggestions, of the bricks that `NEXT` offers, and of the stale list.
+- They run clients that act at the same time, go silent or hang up, and a second server on the same
+  folder or port.
+- They check that what the store has saved survives a crash or a power failure, and what works on a
+  full disk.
+- They check that an unsent offer is taken back after a disk fault, and the replies when samples are
+  damaged.
+- They open data folders that earlier builds wrote, even from before withdrawals and `auto`.
+- They run this page's example, and its commands for copies. That the mend gets stopped uploads
+  going again was only tried by hand.
 
-`ERR busy` is tested for too many connections, but not for a wait for memory or for `SUGGEST`.
+`ERR busy` is tested for too many connections, but not for a wait for memory or for `SUGGEST`. What
+else happens when memory is short was only tried by hand.

@@ -1,13 +1,6 @@
 """A client for the brick intake. It needs only Python's standard library.
 
-A brick is a tuple (x, y, z). README.md describes the requests and their refusals.
-
-    with Client("127.0.0.1", 7000) as client:
-        client.upload((0, 0, 0), b"abcd")
-        client.upload((1, 0, 0), b"efgh")
-        while delivery := client.next(wait=0, lease=600):
-            print(delivery.brick, delivery.samples)
-            client.done(delivery.id)
+A brick is a tuple (x, y, z). README.md has an example, and describes the requests and refusals.
 """
 import hashlib
 import socket

@@ -6,16 +6,39 @@ import shutil
 import subprocess
 import time
 
-from support.harness import PROJECT, Volume, connect, run, server, try_upload
+from support.harness import (
+    PORT, PROGRAM, PROJECT, Volume, connect, run, running, server, try_upload)
+
+
+def commands_under(heading):
+    """Returns the lines of code in a section of README.md."""
+    readme = (PROJECT / "README.md").read_text(encoding="utf-8")
+    section = readme.split(f"### {heading}\n")[1].split("\n#")[0]
+    return [line[4:] for line in section.splitlines() if line.startswith("    ")]
 
 
 def follow_readme(heading, **choices):
     """Runs the commands in a section of README.md, with these values for its variables."""
-    readme = (PROJECT / "README.md").read_text(encoding="utf-8")
-    section = readme.split(f"### {heading}\n")[1].split("\n#")[0]
-    lines = [line.strip() for line in section.splitlines() if line.startswith("    ")]
-    script = "\n".join(line for line in lines if line.split("=")[0] not in choices)
-    subprocess.run(["sh", "-ec", script], env={**os.environ, **choices}, check=True)
+    lines = [line for line in commands_under(heading) if line.split("=")[0] not in choices]
+    subprocess.run(["sh", "-ec", "\n".join(lines)], env={**os.environ, **choices}, check=True)
+
+
+def example_prints_what_its_comments_say():
+    def bash(lines):
+        return ["bash", "-ec", "\n".join(lines).replace("7000", str(PORT))]
+
+    # The test runner has built the program, so these stand in for the top of the project.
+    os.mkdir("tmp")
+    os.symlink(PROGRAM, "tmp/main")
+    os.symlink(PROJECT / "client", "client")
+    build, *start = commands_under("Starting the server")
+    assert build == "stet build"
+
+    with running(bash(["exec " + "\n".join(start)])):
+        for heading in "A whole session", "From Python":
+            lines = commands_under(heading)
+            printed = subprocess.check_output(bash(lines), text=True, timeout=60).splitlines()
+            assert printed == [line.split("  # ")[1] for line in lines if "  # " in line], printed
 
 
 def wait_for_table():
@@ -88,4 +111,5 @@ def going_back_voids_what_came_after_the_copy():
 
 
 if __name__ == "__main__":
-    run(damaged_file_is_put_back, going_back_voids_what_came_after_the_copy)
+    run(example_prints_what_its_comments_say, damaged_file_is_put_back,
+        going_back_voids_what_came_after_the_copy)

@@ -53,16 +53,19 @@ def command(data, size, brick, border, port=PORT):
 
 
 @contextlib.contextmanager
-def server(data, size, brick, border, before_start=None):
-    """Runs the server on this data folder, and kills it at the end."""
-    process = subprocess.Popen(
-        command(data, size, brick, border), stdout=subprocess.PIPE, preexec_fn=before_start)
+def running(arguments, before_start=None):
+    """Runs a command that starts the server, and kills it at the end."""
+    process = subprocess.Popen(arguments, stdout=subprocess.PIPE, preexec_fn=before_start)
     try:
         assert process.stdout.readline().startswith(b"listening"), "the server didn't start"
         yield process
     finally:
         process.kill()
         process.wait()
+
+
+def server(data, size, brick, border, before_start=None):
+    return running(command(data, size, brick, border), before_start)
 
 
 def connect():
